@@ -1,0 +1,16 @@
+// Shorthand for the tests.
+import ./horses { Coat, Look }
+
+// Reads a look such as "bay 2".
+pub fn look(text: Str) -> Look {
+  (coat, some(dapples)) = text.cut(' ') else panic("a look has two words")
+  Look {
+    coat: Coat.from_name(coat) else panic("no such coat"),
+    dapples: dapples.to_int() else panic("dapples are a number"),
+  }
+}
+
+// Reads looks such as "bay 2, gray 0".
+pub fn looks(text: Str) -> List<Look> {
+  if text.is_empty() { [] } else { text.split(',').map(part => look(part.trim())) }
+}

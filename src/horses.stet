@@ -1,0 +1,22 @@
+// What a horse card shows.
+
+// A rare coat has one number of dapples at which it's perfect, and a common coat has none.
+pub table Coat | perfect_dapples: Int? {
+  bay          | none
+  black        | none
+  chestnut     | none
+  gray         | none
+  pearl        | 1
+  gold         | 3
+}
+
+pub fn Coat.is_rare(self) -> Bool { @perfect_dapples is not none }
+
+// All that scoring knows about a horse. Horses with the same look are interchangeable in a team.
+pub data Look { coat: Coat, dapples: Size }
+
+pub fn Look.is_perfect(self) -> Bool { @coat.perfect_dapples == @dapples }
+
+pub fn Look.dappled(self) -> Look { Look { coat: @coat, dapples: @dapples + 1 } }
+
+pub fn Look.label(self) -> Text { "{@coat.name} {@dapples}" }
