@@ -4,24 +4,133 @@ import ./teams { Team, teams_with }
 
 pub data Grouping { teams: List<Team> = [], points: Int = 0 }
 
+// The stable has enough horses of each look to form all of these teams at once, so none has to
+// serve in two.
+pub spec fn is_legal(teams: [Team], stable: [Look]) -> Bool {
+  every look: Look { teams.sum(team => team.needs(look)) <= stable.count_of(look) }
+}
+
+pub spec fn total_points(teams: [Team]) -> Int { teams.sum(team => team.points()) }
+
 // Returns the horses that are left once the team is formed, or none if some of its own are missing.
 pub fn without_team(stable: [Look], team: Team) -> List<Look>? {
+  claim if result is some(rest) {
+    every look: Look {
+      rest.count_of(look) == stable.count_of(look) - team.needs(look)
+    }
+  }
+
+  claim if result is none {
+    any look: Look { stable.count_of(look) < team.needs(look) }
+  }
+
   var rest = copy stable
-  for member in team.members() { rest.remove(try rest.find(member)) }
+  members = team.members()
+  for at, member in members {
+    invariant every look: Look {
+      rest.count_of(look) == stable.count_of(look) - members[..at].count_of(look)
+    }
+
+    rest.remove(try rest.find(member))
+  }
+
   rest
 }
 
 // The first horse either stays out of every team or joins one, so trying each choice misses
 // nothing.
 pub fn best_grouping(stable: [Look]) -> Grouping {
-  first = stable.first() else return Grouping {}
+  claim is_legal(result.teams, stable)
+  claim result.points == total_points(result.teams)
+  claim every other: [Team] {
+    if is_legal(other, stable) { total_points(other) <= result.points }
+  }
+
+  first = stable.first() else {
+    prove every other: [Team] {
+      if is_legal(other, stable) { other.is_empty() }
+    } by {
+      no_horses_no_teams(other, stable)
+    }
+
+    return Grouping {}
+  }
+
   var best = best_grouping(stable[1..])
-  for team in teams_with(first) {
-    rest = without_team(stable, team) else continue
+  candidates = teams_with(first)
+  prove every other: [Team] {
+    if is_legal(other, stable) and other.all(team => not candidates.has(team)) {
+      is_legal(other, stable[1..])
+    }
+  } by {
+    first_stays_out(other, stable)
+  }
+
+  for at, team in candidates {
+    invariant is_legal(best.teams, stable), best.points == total_points(best.teams)
+    invariant every other: [Team] {
+      if is_legal(other, stable) and other.all(each => not candidates[at..].has(each)) {
+        total_points(other) <= best.points
+      }
+    }
+
+    rest = without_team(stable, team) else {
+      prove every other: [Team] {
+        if is_legal(other, stable) { not other.has(team) }
+      } by {
+        each_team_fits(other, stable, team)
+      }
+
+      continue
+    }
+
     others = best_grouping(rest)
     points = team.points() + others.points
+    prove every other: [Team] {
+      if is_legal(other, stable) and other.has(team) { total_points(other) <= points }
+    } by {
+      team_comes_out(other, stable, team, rest)
+    }
+
     if points > best.points { best = Grouping { teams: [team] + others.teams, points } }
   }
 
   best
+}
+
+proof fn each_team_fits(teams: [Team], stable: [Look], team: Team) {
+  require is_legal(teams, stable)
+  claim if teams.has(team) {
+    every look: Look { team.needs(look) <= stable.count_of(look) }
+  }
+}
+
+proof fn no_horses_no_teams(teams: [Team], stable: [Look]) {
+  require is_legal(teams, stable), stable.is_empty()
+  claim teams.is_empty()
+
+  if teams.first() is some(team) {
+    each_team_fits(teams, stable, team)
+    prove team.needs(team.leader()) > 0
+  }
+}
+
+proof fn first_stays_out(teams: [Team], stable: [Look]) {
+  require is_legal(teams, stable), stable.size > 0, teams.all(team => team.needs(stable[0]) == 0)
+  claim is_legal(teams, stable[1..])
+}
+
+spec fn other_teams(teams: [Team], team: Team) -> [Team] {
+  if teams.find(team) is some(at) { teams.without(at) } else { teams }
+}
+
+// Taking one team out of a legal grouping leaves a legal grouping of the other horses.
+proof fn team_comes_out(teams: [Team], stable: [Look], team: Team, rest: [Look]) {
+  require is_legal(teams, stable), teams.has(team)
+  require every look: Look {
+    rest.count_of(look) == stable.count_of(look) - team.needs(look)
+  }
+
+  claim is_legal(other_teams(teams, team), rest)
+  claim total_points(teams) == team.points() + total_points(other_teams(teams, team))
 }

@@ -49,6 +49,15 @@ pub spec fn Team.needs(self, look: Look) -> Int {
   }
 }
 
+// One horse that the team needs, which shows that no team is empty.
+pub spec fn Team.leader(self) -> Look {
+  match self {
+    :solo(look) => look
+    :pair(look) | :troika(look) | :four_in_hand(look) | :parade(look) | :grand_parade(look) => look
+    :rainbow(dapples) => Look { coat: :bay, dapples }
+  }
+}
+
 pub fn Team.members(self) -> List<Look> {
   claim every look: Look { result.count_of(look) == @needs(look) }
 
