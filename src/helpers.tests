@@ -1,5 +1,5 @@
 // Shorthand for the tests.
-import ./horses { Coat, Look }
+import ./horses { Coat, Horse, Look }
 
 // Reads a look such as "bay 2".
 pub fn look(text: Str) -> Look {
@@ -13,4 +13,10 @@ pub fn look(text: Str) -> Look {
 // Reads looks such as "bay 2, gray 0".
 pub fn looks(text: Str) -> List<Look> {
   if text.is_empty() { [] } else { text.split(',').map(part => look(part.trim())) }
+}
+
+// Makes a horse for each look. Their names are the prefix and then 0, 1, 2 and so on.
+pub fn named(text: Str, prefix: Str = "Horse") -> List<Horse> {
+  all = looks(text)
+  List.filled_by(all.size, at => Horse { name: "{prefix}{at}", look: all[at] })
 }

@@ -20,3 +20,8 @@ pub fn Look.is_perfect(self) -> Bool { @coat.perfect_dapples == @dapples }
 pub fn Look.dappled(self) -> Look { Look { coat: @coat, dapples: @dapples + 1 } }
 
 pub fn Look.label(self) -> Text { "{@coat.name} {@dapples}" }
+
+// No two horses share a name, so a painter can recognize one however it has been dappled since.
+pub data Horse { name: Text, look: Look }
+
+pub fn looks_of(horses: [Horse]) -> List<Look> { horses.map(horse => horse.look) }
