@@ -1,0 +1,107 @@
+// The table: who holds which horses, and what each painter is allowed to know.
+import ./horses { Horse }
+import ./moves { Move }
+
+pub const seats = 4
+pub const rounds = 2
+pub const herd_size = 10
+
+pub type Seat = Int where 0 <= it < seats
+
+pub data Painter {
+  herd: List<Horse> = [],
+  stable: List<Horse> = [],
+  passed: List<List<Horse>> = [],  // The herds that it handed on this round, oldest first.
+}
+
+pub type Game {
+  pub readonly painters: [Painter; seats],
+  pub readonly round: Size,  // Counts from 1.
+  pub readonly deck: List<Horse>,
+}
+
+// All that one painter knows.
+pub data View {
+  herd: List<Horse>,
+  passed: List<List<Horse>>,
+  stables: [List<Horse>; seats],  // Its own, and then the others in the order that they get a herd.
+}
+
+pub fn Game.new(deck: [Horse]) -> Game {
+  require deck.size == rounds * seats * herd_size
+
+  var game = Game { painters: [Painter {}, Painter {}, Painter {}, Painter {}], round: 0, deck }
+  game.deal()
+  game
+}
+
+pub fn Game.is_round_over(self) -> Bool { @painters.all(painter => painter.herd.is_empty()) }
+
+pub fn Game.is_over(self) -> Bool { @is_round_over() and @deck.is_empty() }
+
+// Starts the next round.
+pub fn Game.deal(edit self) {
+  require @is_round_over(), @deck.size >= seats * herd_size
+
+  claim @deck == (old @deck)[seats * herd_size..]
+  claim every seat, painter in @painters {
+    painter.herd == (old @deck)[seat * herd_size..(seat + 1) * herd_size]
+      and painter.stable == (old @painters)[seat].stable
+      and painter.passed.is_empty()
+  }
+
+  @painters = [@dealt_to(0), @dealt_to(1), @dealt_to(2), @dealt_to(3)]
+  @deck.remove_range(0, seats * herd_size)
+  @round += 1
+}
+
+fn Game.dealt_to(self, seat: Seat) -> Painter {
+  Painter { herd: @deck[seat * herd_size..(seat + 1) * herd_size], stable: @painters[seat].stable }
+}
+
+// Returns who holds this seat's herd after so many passes. Each round reverses the direction.
+pub fn Game.seat_after(self, seat: Seat, passes: Seat) -> Seat {
+  (if @round % 2 == 1 { seat + passes } else { seat + seats - passes }) % seats
+}
+
+pub fn Game.view(self, seat: Seat) -> View {
+  painter = @painters[seat]
+  stables = [
+    painter.stable,
+    @painters[@seat_after(seat, 1)].stable,
+    @painters[@seat_after(seat, 2)].stable,
+    @painters[@seat_after(seat, 3)].stable,
+  ]
+  View { herd: painter.herd, passed: painter.passed, stables }
+}
+
+// Plays one turn, in which everyone moves at once.
+pub fn Game.play(edit self, moves: [Move; seats]) {
+  require every seat, move in moves { move.is_allowed(@painters[seat].herd) }
+
+  claim every seat, before in old @painters {
+    handed_on = moves[seat].hand_on(before.herd)
+    @painters[seat].stable == before.stable + [before.herd[moves[seat].keep]]
+      and @painters[@seat_after(seat, 1)].herd == handed_on
+      and @painters[seat].passed == before.passed + [handed_on]
+  }
+
+  claim @deck == old @deck, @round == old @round
+
+  @painters = [
+    @after_turn(0, moves),
+    @after_turn(1, moves),
+    @after_turn(2, moves),
+    @after_turn(3, moves),
+  ]
+}
+
+fn Game.after_turn(self, seat: Seat, moves: [Move; seats]) -> Painter {
+  painter = @painters[seat]
+  giver = @seat_after(seat, seats - 1)
+  Painter {
+    herd: moves[giver].hand_on(@painters[giver].herd),
+    stable: painter.stable + [painter.herd[moves[seat].keep]],
+    passed: painter.passed + [moves[seat].hand_on(painter.herd)],
+  }
+}
