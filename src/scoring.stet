@@ -37,8 +37,14 @@ pub fn without_team(stable: [Look], team: Team) -> List<Look>? {
   rest
 }
 
-// The first horse either stays out of every team or joins one, so trying each choice misses
-// nothing.
+spec fn is_best(grouping: Grouping, stable: [Look]) -> Bool {
+  is_legal(grouping.teams, stable)
+    and grouping.points == total_points(grouping.teams)
+    and every other: [Team] {
+      if is_legal(other, stable) { total_points(other) <= grouping.points }
+    }
+}
+
 pub fn best_grouping(stable: [Look]) -> Grouping {
   claim is_legal(result.teams, stable)
   claim result.points == total_points(result.teams)
@@ -46,6 +52,20 @@ pub fn best_grouping(stable: [Look]) -> Grouping {
     if is_legal(other, stable) { total_points(other) <= result.points }
   }
 
+  // In sorted order, different choices mostly leave the same horses over, which are solved once.
+  var search = Search {}
+  search.solve(stable.sorted_by(look => (Int(look.coat), look.dapples)))
+}
+
+type Search { solved: Map<List<Look>, Grouping> = Map() }
+  claim every stable, grouping in @solved { is_best(grouping, stable) }
+
+// The first horse either stays out of every team or joins one, so trying each choice misses
+// nothing.
+fn Search.solve(edit self, stable: [Look]) -> Grouping {
+  claim is_best(result, stable)
+
+  if @solved.get(stable) is some(known) { return known }
   first = stable.first() else {
     prove every other: [Team] {
       if is_legal(other, stable) { other.is_empty() }
@@ -56,7 +76,7 @@ pub fn best_grouping(stable: [Look]) -> Grouping {
     return Grouping {}
   }
 
-  var best = best_grouping(stable[1..])
+  var best = @solve(stable[1..])
   candidates = teams_with(first)
   prove every other: [Team] {
     if is_legal(other, stable) and other.all(team => not candidates.has(team)) {
@@ -84,7 +104,7 @@ pub fn best_grouping(stable: [Look]) -> Grouping {
       continue
     }
 
-    others = best_grouping(rest)
+    others = @solve(rest)
     points = team.points() + others.points
     prove every other: [Team] {
       if is_legal(other, stable) and other.has(team) { total_points(other) <= points }
@@ -95,6 +115,7 @@ pub fn best_grouping(stable: [Look]) -> Grouping {
     if points > best.points { best = Grouping { teams: [team] + others.teams, points } }
   }
 
+  @solved[stable] = best
   best
 }
 

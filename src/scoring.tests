@@ -85,6 +85,6 @@ test "the score is the best of every way to split the stable" (seed: u32) {
 }
 
 test "a full stable in which every horse could join many teams" {
-  stable = List.filled_by(16, at => Look { coat: :bay, dapples: at % 4 })
-  expect best_grouping(stable).points == 60
+  stable = List.filled_by(20, at => Look { coat: :bay, dapples: at % 5 })
+  expect best_grouping(stable).points == 75
 }
