@@ -57,6 +57,11 @@ pub fn best_grouping(stable: [Look]) -> Grouping {
   search.solve(stable.sorted_by(look => (Int(look.coat), look.dapples)))
 }
 
+// How much the stable's score would rise with one more horse.
+pub fn points_added(stable: [Look], look: Look) -> Int {
+  best_grouping(stable + [look]).points - best_grouping(stable).points
+}
+
 type Search { solved: Map<List<Look>, Grouping> = Map() }
   claim every stable, grouping in @solved { is_best(grouping, stable) }
 

@@ -88,3 +88,10 @@ test "a full stable in which every horse could join many teams" {
   stable = List.filled_by(20, at => Look { coat: :bay, dapples: at % 5 })
   expect best_grouping(stable).points == 75
 }
+
+test "a horse adds only what the regrouped stable gains" {
+  stable = looks("bay 1, bay 2, bay 2")
+  expect points_added(stable, look("bay 2")) == 5
+  expect points_added(stable, look("bay 3")) == 3
+  expect points_added(stable, look("gray 2")) == 0
+}

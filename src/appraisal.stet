@@ -1,0 +1,55 @@
+// How much a painter should want a horse. These are a rival's guesses, and never affect a score.
+import ./game { herd_size, rounds }
+import ./horses { Look }
+import ./scoring { best_grouping }
+import ./teams { Team, teams_with }
+
+// The odds of getting one particular horse grow by this much for each turn that's left, up to a
+// limit, since every turn that's spent on one team is lost to the others.
+const odds_per_turn = 0.04
+const best_odds = 0.3
+
+pub type Appraiser { stable: List<Look>, points: Int, appraised: Map<Look, F64> = Map() }
+
+pub fn Appraiser.new(stable: [Look]) -> Appraiser {
+  Appraiser { stable, points: best_grouping(stable).points }
+}
+
+// The points that the horse adds now, plus the best hope that it gives for later.
+pub fn Appraiser.worth(edit self, look: Look) -> F64 {
+  if @appraised.get(look) is some(known) { return known }
+  with_horse = @stable + [look]
+  points_now = best_grouping(with_horse).points
+  var best_hope = 0.0
+  for team in teams_with(look) {
+    best_hope = max(best_hope, @hope(team, with_horse, points_now))
+  }
+
+  worth = F64(points_now - @points) + best_hope
+  @appraised[look] = worth
+  worth
+}
+
+// What completing the team would add to the stable, times the odds of getting its missing horses.
+fn Appraiser.hope(self, team: Team, stable: [Look], points_now: Int) -> F64 {
+  var others = copy stable, missing = List<Look>()
+  for member in team.members() {
+    if others.find(member) is some(at) { others.remove(at) } else { missing.push(member) }
+  }
+
+  turns_left = rounds * herd_size - stable.size
+  if missing.is_empty() or missing.size > min(turns_left, 2) { return 0.0 }
+  odds = min(odds_per_turn * F64(turns_left), best_odds).powi(missing.size)
+  odds * F64(team.points() + best_grouping(others).points - points_now)
+}
+
+// Returns the position of the horse that the painter wants most.
+pub fn Appraiser.favorite(edit self, herd: [Look]) -> Size {
+  require not herd.is_empty()
+
+  herd.map(look => @worth(look)).find_max_by(worth => worth) else panic("the herd isn't empty")
+}
+
+pub fn Appraiser.best_worth(edit self, herd: [Look]) -> F64 {
+  if herd.is_empty() { 0.0 } else { @worth(herd[@favorite(herd)]) }
+}
