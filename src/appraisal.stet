@@ -9,10 +9,18 @@ import ./teams { Team, teams_with }
 const odds_per_turn = 0.04
 const best_odds = 0.3
 
-pub type Appraiser { stable: List<Look>, points: Int, appraised: Map<Look, F64> = Map() }
+// Even a horse that's expected back may be taken or dappled on the way.
+const odds_if_expected = 0.5
 
-pub fn Appraiser.new(stable: [Look]) -> Appraiser {
-  Appraiser { stable, points: best_grouping(stable).points }
+pub type Appraiser {
+  stable: List<Look>,
+  points: Int,
+  expected: List<Look>,  // The horses that the painter expects to see again.
+  appraised: Map<Look, F64> = Map(),
+}
+
+pub fn Appraiser.new(stable: [Look], expected: [Look] = []) -> Appraiser {
+  Appraiser { stable, points: best_grouping(stable).points, expected }
 }
 
 // The points that the horse adds now, plus the best hope that it gives for later.
@@ -39,7 +47,17 @@ fn Appraiser.hope(self, team: Team, stable: [Look], points_now: Int) -> F64 {
 
   turns_left = rounds * herd_size - stable.size
   if missing.is_empty() or missing.size > min(turns_left, 2) { return 0.0 }
-  odds = min(odds_per_turn * F64(turns_left), best_odds).powi(missing.size)
+  usual_odds = min(odds_per_turn * F64(turns_left), best_odds)
+  var odds = 1.0, unclaimed = copy @expected
+  for look in missing {
+    if unclaimed.find(look) is some(at) {
+      unclaimed.remove(at)
+      odds *= odds_if_expected
+    } else {
+      odds *= usual_odds
+    }
+  }
+
   odds * F64(team.points() + best_grouping(others).points - points_now)
 }
 

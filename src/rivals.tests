@@ -21,3 +21,15 @@ test "a rival doesn't perfect a horse for its neighbor" {
 test "a rival keeps the last horse without painting" {
   expect each(Rival.all).choose(view_of("bay 0")) == Move { keep: 0, dapple: none }
 }
+
+test "a rival perfects a horse that only it wants, for its return" {
+  view = view_of("pearl 1, gray 0, gold 3, gold 3, bay 4, gold 3, black 0", "bay 5, bay 5, bay 5")
+  expect Rival.wren.choose(view).dapple == 4
+}
+
+test "a rival starts the team that a remembered horse would finish" {
+  view = view_of("gray 5, bay 5")
+  remembered = named("gold 3, gold 3, pearl 1, bay 5", "Passed")
+  expect each(Rival.all).choose(view).keep == 0
+  expect each(Rival.all).choose(View { ..view, passed: [remembered] }).keep == 1
+}

@@ -1,0 +1,33 @@
+import ./helpers { looks, named }
+
+// The next painter collects bay 0, the one after it gray 0, and the last one black 0.
+fn collectors() -> View {
+  stables = [
+    named(""),
+    named("bay 0, bay 0", "Next"),
+    named("gray 0, gray 0", "Across"),
+    named("black 0, black 0", "Last"),
+  ]
+  View { herd: [], passed: [], stables }
+}
+
+test "each of the other painters is expected to take what it collects" {
+  var forecast = Forecast(collectors())
+  expect forecast.survivors(looks("black 0, chestnut 2, gray 0, bay 0")) == looks("chestnut 2")
+  expect forecast.survivors(looks("black 0, gray 0, bay 0")).is_empty()
+}
+
+test "a remembered horse is crossed off once it's in a stable, even if it was dappled since" {
+  var view = collectors()
+  older = named("bay 0, chestnut 2, gray 0, black 0, gold 1", "Older")
+  view.passed = [older, []]
+  view.stables[1].push(Horse { ..older[4], look: older[4].look.dappled() })
+  var forecast = Forecast(view)
+  expect forecast.expected_back(view) == looks("bay 0, chestnut 2")
+}
+
+test "a herd that has already come back isn't expected again" {
+  view = View { ..collectors(), passed: [named("bay 1, bay 2, bay 3, bay 4, bay 5"), [], [], []] }
+  var forecast = Forecast(view)
+  expect forecast.expected_back(view).is_empty()
+}
