@@ -61,6 +61,9 @@ fn Game.dealt_to(self, seat: Seat) -> Painter {
 
 // Returns who holds this seat's herd after so many passes. Each round reverses the direction.
 pub fn Game.seat_after(self, seat: Seat, passes: Seat) -> Seat {
+  // Nobody gets a herd twice before it has been all the way around.
+  claim (result == seat) == (passes == 0)
+
   (if @round % 2 == 1 { seat + passes } else { seat + seats - passes }) % seats
 }
 
@@ -104,4 +107,13 @@ fn Game.after_turn(self, seat: Seat, moves: [Move; seats]) -> Painter {
     stable: painter.stable + [painter.herd[moves[seat].keep]],
     passed: painter.passed + [moves[seat].hand_on(painter.herd)],
   }
+}
+
+// Nobody peeks: two games that differ only in the deck, or in the herds that other painters hold or
+// have held, look exactly the same from this seat.
+pub proof fn view_hides_other_herds(one: Game, other: Game, seat: Seat) {
+  require one.round == other.round, one.painters[seat] == other.painters[seat]
+  require every at in 0..seats { one.painters[at].stable == other.painters[at].stable }
+
+  claim one.view(seat) == other.view(seat)
 }

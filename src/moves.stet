@@ -11,6 +11,8 @@ pub fn Move.is_allowed(self, herd: [Horse]) -> Bool {
 }
 
 pub fn allowed_moves(herd: [Horse]) -> List<Move> {
+  claim result.all(move => move.is_allowed(herd))
+
   if herd.size == 1 { return [Move { keep: 0, dapple: none }] }
   var moves = List<Move>()
   for keep in 0..herd.size {

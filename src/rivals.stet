@@ -14,8 +14,10 @@ pub table Rival | title: Str | spite: F64 | patience: F64 {
 }
 
 // A rival is given a View and never the Game, so it has nothing to peek at.
-pub fn Rival.choose(self, view: View) -> Move {
+pub fn Rival.choose(self, view: View) -> Move uses nothing {
   require not view.herd.is_empty()
+
+  claim result.is_allowed(view.herd)
 
   var forecast = Forecast(view)
   var now = Appraiser(looks_of(view.stables[0]), forecast.expected_back(view))
