@@ -1,0 +1,89 @@
+// Describes the stables and their scores.
+import unicode
+import ./game { Game, Seat, seats }
+import ./horses { Coat, Horse, Look, looks_of }
+import ./rivals { Rival }
+import ./scoring { best_grouping }
+import ./teams { Team }
+
+// The player has the first seat, and the rivals have the rest in the order of their table.
+pub const player: Seat = 0
+
+pub fn rival_at(seat: Seat) -> Rival? { Rival.all.get(seat - 1) }
+
+pub fn painter_name(seat: Seat) -> Text { rival_at(seat)?.title else "You" }
+
+pub fn score(stable: [Horse]) -> Int { best_grouping(looks_of(stable)).points }
+
+// Lines up the columns, and indents the rows.
+pub fn columns(rows: [List<Text>]) -> Text {
+  unicode.format_table(rows, []).lines().map(line => "  {line.trim_end()}").join("\n")
+}
+
+// A column for each painter, with the dapples of each horse that it has of each coat.
+pub fn stables_grid(game: Game) -> Text {
+  var rows: List<List<Text>> = [["stables"] + List.filled_by(seats, seat => painter_name(seat))]
+  for coat in Coat.all {
+    rows.push(["{coat.name}"] + game.painters.map(painter => dapples_of(coat, painter.stable)))
+  }
+
+  rows.push(["points"] + game.painters.map(painter => "{score(painter.stable)}"))
+  columns(rows)
+}
+
+fn dapples_of(coat: Coat, stable: [Horse]) -> Text {
+  dapples = looks_of(stable).filter(look => look.coat == coat).map(look => look.dapples).sorted()
+  if dapples.is_empty() { "-" } else { dapples.map(count => "{count}").join(" ") }
+}
+
+fn team_title(team: Team) -> Str {
+  match team {
+    :solo(look) => if look.is_perfect() { "perfect rare" } else { "rare" }
+    :pair(_) => "pair"
+    :troika(_) => "troika"
+    :four_in_hand(_) => "four-in-hand"
+    :parade(_) => "parade"
+    :grand_parade(_) => "grand parade"
+    :rainbow(_) => "rainbow"
+  }
+}
+
+fn labels(looks: [Look]) -> Text { looks.map(look => look.label()).join(", ") }
+
+// One painter's best grouping, richest team first, and then the horses that it leaves out.
+fn team_sheet(seat: Seat, stable: [Horse]) -> Text {
+  var spare = looks_of(stable).sorted_by(look => (Int(look.coat), look.dapples))
+  best = best_grouping(spare)
+  var lines: List<Text> = ["{painter_name(seat)}: {best.points.with_noun("point", "points")}"]
+  for team in best.teams.sorted_by(team => -team.points()) {
+    spare = scoring.without_team(spare, team) else panic("the grouping is legal")
+    lines.push(sheet_line(team.points(), team_title(team), team.members()))
+  }
+
+  if not spare.is_empty() { lines.push(sheet_line(0, "no team", spare)) }
+  lines.join("\n")
+}
+
+fn sheet_line(points: Int, title: Str, looks: [Look]) -> Text {
+  "{"{points}".pad_start(4)}  {title.pad_end(12)}  {labels(looks)}"
+}
+
+pub fn team_sheets(game: Game) -> Text {
+  List.filled_by(seats, seat => team_sheet(seat, game.painters[seat].stable)).join("\n\n")
+}
+
+// Names everyone who has the top score.
+pub fn verdict(scores: [Int; seats]) -> Text {
+  top = scores.max() else panic("there are four scores")
+  var winners = List<Text>()
+  for seat, points in scores {
+    if points == top { winners.push(painter_name(seat)) }
+  }
+
+  last = winners.pop() else panic("someone has the top score")
+  if not winners.is_empty() {
+    return "{winners.join(", ")} and {last} share the win with {top}."
+  }
+
+  if scores[player] == top { "You win with {top}!" } else { "{last} wins with {top}." }
+}
