@@ -1,0 +1,59 @@
+// Understands a line that the player typed.
+import ./horses { Horse }
+import ./moves { Move }
+
+pub type Command = rules | teams | back | quit
+
+pub table Mistake | advice: Str {
+  not_understood  | "Type a horse's letter, or one of: rules, teams, back, quit."
+  no_such_horse   | "No horse in this herd has that letter."
+  same_horse      | "The dapple has to go on a horse that you pass, and not on the one you keep."
+}
+
+pub type Reply =
+  | play(Move)
+  | keep(Size)  // Half a move, which still needs its dapple.
+  | command(Command)
+  | mistake(Mistake)
+
+// Horses are chosen by letter, since every number on the screen is dapples or points.
+pub fn letter(at: Size) -> Char { Char(u8(Int('a') + at)) }
+
+// `keeping` is the horse that the player has already chosen this turn, if any.
+pub fn parse(line: [u8], herd: [Horse], keeping: Size?) -> Reply {
+  claim if result is :play(move) { move.is_allowed(herd) }
+  claim if result is :keep(at) { at < herd.size }
+
+  typed = line.utf8_lossy().trim().lower_ascii()
+  if command_named(typed) is some(command) { return :command(command) }
+  letters = typed.bytes.filter(byte => not byte.is_space() and byte != ',')
+  if not (1 <= letters.size <= 2 and letters.all(byte => byte.is_letter())) {
+    return :mistake(:not_understood)
+  }
+
+  first = position(letters[0], herd) else return :mistake(:no_such_horse)
+  last = position(letters[letters.size - 1], herd) else return :mistake(:no_such_horse)
+  if letters.size == 2 { return whole_move(first, last) }
+  if keeping is some(keep) and keep < herd.size { return whole_move(keep, last) }
+
+  // With two horses, the dapple has only one place to go.
+  if herd.size == 2 { whole_move(first, 1 - first) } else { :keep(first) }
+}
+
+fn command_named(word: Str) -> Command? {
+  match word {
+    "help" | "?" => :rules
+    "t" => :teams
+    "q" => :quit
+    else => Command.from_name(word)
+  }
+}
+
+fn position(typed: u8, herd: [Horse]) -> Size? {
+  at = Int(typed) - Int('a')
+  if 0 <= at < herd.size { at } else { none }
+}
+
+fn whole_move(keep: Size, dapple: Size) -> Reply {
+  if keep == dapple { :mistake(:same_horse) } else { :play(Move { keep, dapple }) }
+}

@@ -1,0 +1,35 @@
+import ./helpers { named }
+
+fn reply(line: Str, keeping: Size?) -> Reply {
+  parse(line.bytes, named("bay 0, bay 1, bay 2"), keeping)
+}
+
+test reply {
+  "a c", none    => :play(Move { keep: 0, dapple: 2 })
+  "CA", none     => :play(Move { keep: 2, dapple: 0 })
+  " b, a ", none => :play(Move { keep: 1, dapple: 0 })
+  "b", none      => :keep(1)
+  "c", 1         => :play(Move { keep: 1, dapple: 2 })
+  "a c", 1       => :play(Move { keep: 0, dapple: 2 })
+  "b", 1         => :mistake(:same_horse)
+  "a a", none    => :mistake(:same_horse)
+  "d", none      => :mistake(:no_such_horse)
+  "a d", none    => :mistake(:no_such_horse)
+  "", none       => :mistake(:not_understood)
+  "1 2", none    => :mistake(:not_understood)
+  "a b c", none  => :mistake(:not_understood)
+  "é", none      => :mistake(:not_understood)
+  "Help", none   => :command(:rules)
+  "back", 1      => :command(:back)
+  "q", none      => :command(:quit)
+}
+
+test "with two horses, one letter is a whole move" {
+  expect parse("b", named("bay 0, bay 1"), none) == :play(Move { keep: 1, dapple: 0 })
+}
+
+test "each horse of a full herd is chosen by the letter that's shown for it" {
+  herd = List.filled(10, named("bay 0")[0])
+  at = each(0..10)
+  expect parse("{letter(at)}", herd, none) == :keep(at)
+}
