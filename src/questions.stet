@@ -1,0 +1,73 @@
+// What the player is shown before each half of a move.
+import ./game { Game, herd_size, rounds, seats }
+import ./horses { Horse, Look, looks_of }
+import ./replies { letter }
+import ./scoring { points_added }
+import ./standings { columns, painter_name, player, stables_grid }
+
+pub fn turn_heading(game: Game) -> Text {
+  turn = herd_size - game.painters[player].herd.size + 1
+  title = "=== Round {game.round} of {rounds}, turn {turn} of {herd_size} ==="
+  "\n{title}\n\n{stables_grid(game)}\n"
+}
+
+// A herd comes back if it still has a horse once each of the four painters has kept one.
+fn comes_back(herd: [Horse]) -> Bool { herd.size > seats }
+
+fn neighbor_name(game: Game) -> Text { painter_name(game.seat_after(player, 1)) }
+
+fn gain(stable: [Horse], look: Look) -> Text {
+  points = points_added(looks_of(stable), look)
+  if points == 0 { "-" } else { "+{points}" }
+}
+
+pub fn ask_keep(game: Game) -> Text {
+  view = game.view(player)
+  neighbor = neighbor_name(game)
+  var rows: List<List<Text>> = [["", "horse", "", "", "for you", "for {neighbor}"]]
+  for at, horse in view.herd {
+    rows.push([
+      "{letter(at)}",
+      horse.name,
+      horse.look.label(),
+      "*".repeat(horse.look.dapples),
+      gain(view.stables[0], horse.look),
+      gain(view.stables[1], horse.look),
+    ])
+  }
+
+  fate = if comes_back(view.herd) {
+    "This herd goes to {neighbor}, and {view.herd.size - seats} of it will come back to you."
+  } else {
+    "This herd goes to {neighbor}, and won't come back."
+  }
+
+  "{columns(rows)}\n\n{fate}\nKeep which horse?"
+}
+
+pub fn ask_dapple(game: Game, keep: Size) -> Text {
+  view = game.view(player)
+  own = view.stables[0] + [view.herd[keep]]
+  var rows: List<List<Text>> = [["", "horse", "", "for {neighbor_name(game)}"]]
+  if comes_back(view.herd) { rows[0].push("if it comes back") }
+  for at, horse in view.herd {
+    if at == keep { continue }
+    var row: List<Text> = [
+      "{letter(at)}",
+      horse.name,
+      "{horse.look.label()} > {horse.look.dapples + 1}",
+      effect_of_dapple(view.stables[1], horse.look),
+    ]
+    if comes_back(view.herd) { row.push(effect_of_dapple(own, horse.look)) }
+    rows.push(row)
+  }
+
+  "{columns(rows)}\n\nYou're keeping {view.herd[keep].name}. Dapple which horse?"
+}
+
+fn effect_of_dapple(stable: [Horse], look: Look) -> Text {
+  before = points_added(looks_of(stable), look)
+  after = points_added(looks_of(stable), look.dappled())
+  if after > before { return "improves to +{after}" }
+  if after < before { "spoils +{before} to +{after}" } else { gain(stable, look) }
+}

@@ -1,0 +1,53 @@
+import random
+import ./deck
+import ./moves { allowed_moves }
+
+test "a move in two steps is the same as in one, whatever slips come between" {
+  var direct = Session(deck.shuffled(3)), halting = Session(deck.shuffled(3))
+  expected = direct.answer("c f")
+  for line in ["", "z", "a", "back", "rules", "c", "c", "k", "teams", "e e", "3"] {
+    _ = halting.answer(line)
+  }
+
+  expect halting.answer("f") == expected
+  expect halting.game == direct.game
+}
+
+test "the horses that are shown beside the letters are the ones that are kept and dappled" {
+  var session = Session(deck.shuffled(7))
+  expect session.opening().contains("c  Sorrel   chestnut 3")
+  expect session.answer("c").contains("d  Chester  chestnut 1 > 2")
+  expect session.answer("d")
+    .contains("You keep Sorrel (chestnut 3), and dapple Chester (now chestnut 2).")
+  expect session.game.painters[player].stable.map(horse => horse.name) == ["Sorrel"]
+}
+
+test "a whole game ends with each painter's best score" (seed: u32) {
+  set_time_limit(120s)
+  var session = Session(deck.shuffled(seed)), rng = random.new(seed), text = ""
+  for _ in 0..18 {
+    expect not session.is_finished()
+    before = session.game.painters[player].herd
+    move = rng.choice(allowed_moves(before)) else panic("the player has a herd")
+    dapple = move.dapple else panic("the last horse is never asked about")
+    text = session.answer("{replies.letter(move.keep)} {replies.letter(dapple)}")
+    expect session.game.painters[player].stable.has(before[move.keep])
+    expect session.game.deck.all(horse => not text.contains("{horse.name} "))
+  }
+
+  expect session.is_finished()
+  for seat, painter in session.game.painters {
+    expect painter.stable.size == 20
+    points = scoring.best_grouping(looks_of(painter.stable)).points
+    expect text.contains("\n{painter_name(seat)}: {points} points\n")
+  }
+}
+
+test "the rivals' moves don't depend on the player's move in the same turn" {
+  var one = Session(deck.shuffled(5)), other = Session(deck.shuffled(5))
+  _ = one.answer("a b")
+  _ = other.answer("j c")
+  expect every seat in 1..seats {
+    one.game.painters[seat].passed == other.game.painters[seat].passed
+  }
+}
