@@ -1,6 +1,7 @@
 // What the player is shown before each half of a move.
 import ./game { Game, herd_size, rounds, seats }
 import ./horses { Horse, Look, looks_of }
+import ./recollection { change_since_passed }
 import ./replies { letter }
 import ./scoring { points_added }
 import ./standings { columns, painter_name, player, stables_grid }
@@ -33,6 +34,7 @@ pub fn ask_keep(game: Game) -> Text {
       "*".repeat(horse.look.dapples),
       gain(view.stables[0], horse.look),
       gain(view.stables[1], horse.look),
+      change_since_passed(horse, view),
     ])
   }
 

@@ -2,10 +2,10 @@
 import ./horses { Horse }
 import ./moves { Move }
 
-pub type Command = rules | teams | back | quit
+pub type Command = rules | teams | memory | back | quit
 
 pub table Mistake | advice: Str {
-  not_understood  | "Type a horse's letter, or one of: rules, teams, back, quit."
+  not_understood  | "Type a horse's letter, or one of: rules, teams, memory, back, quit."
   no_such_horse   | "No horse in this herd has that letter."
   same_horse      | "The dapple has to go on a horse that you pass, and not on the one you keep."
 }
@@ -44,6 +44,7 @@ fn command_named(word: Str) -> Command? {
   match word {
     "help" | "?" => :rules
     "t" => :teams
+    "m" => :memory
     "q" => :quit
     else => Command.from_name(word)
   }

@@ -4,6 +4,7 @@ import ./game { Game, Seat, seats }
 import ./horses { Horse, looks_of }
 import ./moves { Move }
 import ./questions { ask_dapple, ask_keep, turn_heading }
+import ./recollection { herds_on_the_way }
 import ./replies
 import ./scoring { points_added }
 import ./standings { painter_name, player, rival_at, score, team_sheets, verdict }
@@ -17,6 +18,7 @@ pub const farewell = "You put down your brush. The game is left unfinished."
 pub type Session {
   pub readonly game: Game,
   keeping: Size? = none,  // The horse that the player has chosen, while the dapple is undecided.
+  dappled: Set<Text> = Set(),  // The names of the horses that the player has painted.
   has_quit: Bool = false,
 }
 
@@ -47,6 +49,7 @@ pub fn Session.answer(edit self, line: [u8]) -> Text {
     }
     :command(:rules) => "\n{rules()}\n\n{@question()}"
     :command(:teams) => "\n{team_sheets(@game)}\n\n{@question()}"
+    :command(:memory) => "\n{herds_on_the_way(@game)}\n\n{@question()}"
     :command(:quit) => {
       @has_quit = true
       farewell
@@ -85,6 +88,7 @@ fn Session.play_turn(edit self, move: Move) -> Text {
   }
 
   news = List.filled_by(seats, seat => @describe(seat, moves[seat]))
+  if move.dapple is some(at) { @dappled.add(@game.painters[player].herd[at].name) }
   @game.play(moves)  // allow(slow-guard): the check covers just four moves.
   news.join("\n")
 }
@@ -95,8 +99,10 @@ fn Session.describe(self, seat: Seat, move: Move) -> Text {
   kept = painter.herd[move.keep]
   points = points_added(looks_of(painter.stable), kept.look)
   what = "{kept.name} ({kept.look.label()}){if points > 0 { " for +{points}" } else { "" }}"
-  if seat != player { return "{painter_name(seat)} keeps {what}." }
-  at = move.dapple else return "You keep {what}."
+  remark = if @dappled.has(kept.name) { " It wears your dapple." } else { "" }
+  if seat != player { return "{painter_name(seat)} keeps {what}.{remark}" }
+  at = move.dapple else return "You keep {what}.{remark}"
   dappled = painter.herd[at]
-  "You keep {what}, and dapple {dappled.name} (now {dappled.look.dappled().label()})."
+  painting = "You dapple {dappled.name} (now {dappled.look.dappled().label()})."
+  "You keep {what}.{remark}\n{painting}"
 }

@@ -5,7 +5,7 @@ import ./moves { allowed_moves }
 test "a move in two steps is the same as in one, whatever slips come between" {
   var direct = Session(deck.shuffled(3)), halting = Session(deck.shuffled(3))
   expected = direct.answer("c f")
-  for line in ["", "z", "a", "back", "rules", "c", "c", "k", "teams", "e e", "3"] {
+  for line in ["", "z", "a", "back", "rules", "c", "c", "k", "teams", "memory", "e e", "3"] {
     _ = halting.answer(line)
   }
 
@@ -18,7 +18,7 @@ test "the horses that are shown beside the letters are the ones that are kept an
   expect session.opening().contains("c  Sorrel   chestnut 3")
   expect session.answer("c").contains("d  Chester  chestnut 1 > 2")
   expect session.answer("d")
-    .contains("You keep Sorrel (chestnut 3), and dapple Chester (now chestnut 2).")
+    .contains("You keep Sorrel (chestnut 3).\nYou dapple Chester (now chestnut 2).")
   expect session.game.painters[player].stable.map(horse => horse.name) == ["Sorrel"]
 }
 
@@ -50,4 +50,10 @@ test "the rivals' moves don't depend on the player's move in the same turn" {
   expect every seat in 1..seats {
     one.game.painters[seat].passed == other.game.painters[seat].passed
   }
+}
+
+test "the player is told who keeps a horse that it dappled" {
+  var session = Session(deck.shuffled(7))
+  _ = session.answer("c d")
+  expect session.answer("a b").contains("Mabel keeps Chester (chestnut 2). It wears your dapple.")
 }

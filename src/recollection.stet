@@ -1,0 +1,35 @@
+// Gives the player the same memory that the rivals have.
+import ./forecast { not_yet_kept }
+import ./game { Game, View, seats }
+import ./horses { Horse }
+import ./standings { columns, painter_name, player }
+
+// Says what the others did to a horse that has come back. It's empty for a horse that's new.
+pub fn change_since_passed(horse: Horse, view: View) -> Text {
+  remembered = view.passed.get(view.passed.size - seats) else return ""
+  before = remembered.first_where(it => it.name == horse.name) else panic("it's the same herd")
+  added = horse.look.dapples - before.look.dapples
+  if added == 0 { "as you left it" } else { "gained {added.with_noun("dapple")}" }
+}
+
+// Lists the passed herds that will come back, soonest first, as the player last saw them.
+pub fn herds_on_the_way(game: Game) -> Text {
+  view = game.view(player)
+  var sections = List<Text>()
+  for passes in reverse 1..seats {
+    herd = view.passed.get(view.passed.size - passes) else continue
+    if herd.size < seats { continue }
+    holder = painter_name(game.seat_after(player, passes))
+    heading = "With {holder}, and back in {(seats - passes).with_noun("turn")}. As you left them:"
+    rows = not_yet_kept(herd, view).map(horse => row(horse))
+    sections.push("{heading}\n{columns(rows)}")
+  }
+
+  if sections.is_empty() {
+    "No herd that you've passed is on its way back."
+  } else {
+    sections.join("\n\n")
+  }
+}
+
+fn row(horse: Horse) -> List<Text> { [horse.name, horse.look.label()] }
