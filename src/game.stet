@@ -45,7 +45,7 @@ pub fn Game.deal(edit self) {
 
   claim @deck == (old @deck)[seats * herd_size..]
   claim every seat, painter in @painters {
-    painter.herd == (old @deck)[seat * herd_size..(seat + 1) * herd_size]
+    is_permutation(painter.herd, (old @deck)[seat * herd_size..(seat + 1) * herd_size])
       and painter.stable == (old @painters)[seat].stable
       and painter.passed.is_empty()
   }
@@ -55,8 +55,10 @@ pub fn Game.deal(edit self) {
   @round += 1
 }
 
+// A herd is dealt in order of coats, which makes it easier to read.
 fn Game.dealt_to(self, seat: Seat) -> Painter {
-  Painter { herd: @deck[seat * herd_size..(seat + 1) * herd_size], stable: @painters[seat].stable }
+  cards = @deck[seat * herd_size..(seat + 1) * herd_size]
+  Painter { herd: cards.sorted_by(horse => horse.look.sort_key()), stable: @painters[seat].stable }
 }
 
 // Returns who holds this seat's herd after so many passes. Each round reverses the direction.

@@ -19,6 +19,8 @@ pub fn Look.is_perfect(self) -> Bool { @coat.perfect_dapples == @dapples }
 
 pub fn Look.dappled(self) -> Look { Look { coat: @coat, dapples: @dapples + 1 } }
 
+pub fn Look.sort_key(self) -> (Int, Int) { (Int(@coat), @dapples) }
+
 pub fn Look.label(self) -> Text { "{@coat.name} {@dapples}" }
 
 // No two horses share a name, so a painter can recognize one however it has been dappled since.

@@ -9,6 +9,7 @@ import ./standings { columns, painter_name, player, stables_grid }
 pub fn turn_heading(game: Game) -> Text {
   turn = herd_size - game.painters[player].herd.size + 1
   title = "=== Round {game.round} of {rounds}, turn {turn} of {herd_size} ==="
+  if game.painters[player].stable.is_empty() { return "\n{title}\n" }
   "\n{title}\n\n{stables_grid(game)}\n"
 }
 

@@ -30,5 +30,7 @@ pub fn Rival.choose(self, view: View) -> Move uses nothing {
       - @spite * forecast.neighbor_gain(handed_on)
   })
 
-  moves[merits.find_max_by(merit => merit) else panic("a herd always allows a move")]
+  // Names are shuffled, so breaking ties by them doesn't send every rival after the same coat.
+  ranks = List.filled_by(moves.size, at => (merits[at], view.herd[moves[at].keep].name[..]))
+  moves[ranks.find_max_by(rank => rank) else panic("a herd always allows a move")]
 }

@@ -28,8 +28,8 @@ test "a rival perfects a horse that only it wants, for its return" {
 }
 
 test "a rival starts the team that a remembered horse would finish" {
-  view = view_of("gray 5, bay 5")
+  view = view_of("bay 5, gray 5")
   remembered = named("gold 3, gold 3, pearl 1, bay 5", "Passed")
-  expect each(Rival.all).choose(view).keep == 0
-  expect each(Rival.all).choose(View { ..view, passed: [remembered] }).keep == 1
+  expect each(Rival.all).choose(view).keep == 1
+  expect each(Rival.all).choose(View { ..view, passed: [remembered] }).keep == 0
 }

@@ -54,7 +54,7 @@ pub fn best_grouping(stable: [Look]) -> Grouping {
 
   // In sorted order, different choices mostly leave the same horses over, which are solved once.
   var search = Search {}
-  search.solve(stable.sorted_by(look => (Int(look.coat), look.dapples)))
+  search.solve(stable.sorted_by(look => look.sort_key()))
 }
 
 // How much the stable's score would rise with one more horse.

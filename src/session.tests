@@ -15,9 +15,9 @@ test "a move in two steps is the same as in one, whatever slips come between" {
 
 test "the horses that are shown beside the letters are the ones that are kept and dappled" {
   var session = Session(deck.shuffled(7))
-  expect session.opening().contains("c  Sorrel   chestnut 3")
-  expect session.answer("c").contains("d  Chester  chestnut 1 > 2")
-  expect session.answer("d")
+  expect session.opening().contains("g  Sorrel   chestnut 3")
+  expect session.answer("g").contains("f  Chester  chestnut 1 > 2")
+  expect session.answer("f")
     .contains("You keep Sorrel (chestnut 3).\nYou dapple Chester (now chestnut 2).")
   expect session.game.painters[player].stable.map(horse => horse.name) == ["Sorrel"]
 }
@@ -54,6 +54,8 @@ test "the rivals' moves don't depend on the player's move in the same turn" {
 
 test "the player is told who keeps a horse that it dappled" {
   var session = Session(deck.shuffled(7))
-  _ = session.answer("c d")
-  expect session.answer("a b").contains("Mabel keeps Chester (chestnut 2). It wears your dapple.")
+  for _ in 0..8 { _ = session.answer("a b") }
+  last = session.game.painters[player].herd[1]
+  line = session.answer("a").lines().first_where(it => it.starts_with("Mabel keeps {last.name} "))
+  expect line is some(news) and news.ends_with(". It wears your dapple.")
 }

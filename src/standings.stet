@@ -52,7 +52,7 @@ fn labels(looks: [Look]) -> Text { looks.map(look => look.label()).join(", ") }
 
 // One painter's best grouping, richest team first, and then the horses that it leaves out.
 fn team_sheet(seat: Seat, stable: [Horse]) -> Text {
-  var spare = looks_of(stable).sorted_by(look => (Int(look.coat), look.dapples))
+  var spare = looks_of(stable).sorted_by(look => look.sort_key())
   best = best_grouping(spare)
   var lines: List<Text> = ["{painter_name(seat)}: {best.points.with_noun("point", "points")}"]
   for team in best.teams.sorted_by(team => -team.points()) {
@@ -64,8 +64,11 @@ fn team_sheet(seat: Seat, stable: [Horse]) -> Text {
   lines.join("\n")
 }
 
+const labels_per_line = 5  // This many fit in 80 columns.
+
 fn sheet_line(points: Int, title: Str, looks: [Look]) -> Text {
-  "{"{points}".pad_start(4)}  {title.pad_end(12)}  {labels(looks)}"
+  lead = "{"{points}".pad_start(4)}  {title.pad_end(12)}  "
+  lead + looks.chunks(labels_per_line).map(part => labels(part)).join(",\n{" ".repeat(lead.size)}")
 }
 
 pub fn team_sheets(game: Game) -> Text {

@@ -1,3 +1,4 @@
+import arrays
 import ./deck
 import ./helpers { named }
 import ./moves { Move }
@@ -20,6 +21,13 @@ test "a team sheet shows every horse once" {
     """
 }
 
+// Keeps the first of the horses that the test put in the deck, and dapples one that it didn't.
+fn keep_planted(herd: [Horse]) -> Move {
+  keep = herd.find_min_by(horse => (not horse.name.starts_with("Horse"), horse.name[..]))
+  dapple = herd.find_where(horse => not horse.name.starts_with("Horse"))
+  Move { keep: keep else panic("the herd is empty"), dapple }
+}
+
 test "the grid shows each stable by coat" {
   var cards = deck.shuffled(1)
   for at, horse in named("bay 2, bay 2, gold 3, gray 1, black 1, black 0, pearl 0, gray 1") {
@@ -27,7 +35,10 @@ test "the grid shows each stable by coat" {
   }
 
   var game = Game.new(cards)
-  for _ in 0..2 { game.play([Move { keep: 0, dapple: 2 }; seats]) }
+  for _ in 0..2 {
+    game.play(arrays.map(game.painters, painter => keep_planted(painter.herd)))
+  }
+
   expect stables_grid(game) == """
       stables   You  Mabel  Otto  Wren
       bay       2    2      -     -
@@ -37,5 +48,13 @@ test "the grid shows each stable by coat" {
       pearl     -    -      -     0
       gold      -    3      -     -
       points    0    6      0     2
+    """
+}
+
+test "a long list of spare horses wraps" {
+  expect team_sheet(0, named("bay 0, bay 2, bay 4, bay 6, gray 1, gray 3")) == """
+    You: 0 points
+       0  no team       bay 0, bay 2, bay 4, bay 6, gray 1,
+                        gray 3
     """
 }
