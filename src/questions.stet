@@ -72,5 +72,6 @@ fn effect_of_dapple(stable: [Horse], look: Look) -> Text {
   before = points_added(looks_of(stable), look)
   after = points_added(looks_of(stable), look.dappled())
   if after > before { return "improves to +{after}" }
-  if after < before { "spoils +{before} to +{after}" } else { gain(stable, look) }
+  if after < before { return "spoils +{before} to +{after}" }
+  if after == 0 { "-" } else { "+{after} either way" }
 }

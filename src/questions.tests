@@ -1,0 +1,23 @@
+import ./deck
+import ./helpers { look, named }
+import ./moves { Move }
+
+fn effect(stable: Str, horse: Str) -> Text { effect_of_dapple(named(stable), look(horse)) }
+
+test effect {
+  "bay 2", "bay 1"        => "improves to +4"
+  "bay 2", "bay 2"        => "spoils +4 to +0"
+  "bay 2, bay 3", "bay 2" => "+4 either way"
+  "bay 2", "gray 2"       => "-"
+}
+
+test "the player is told where a herd goes, and whether it comes back" {
+  var game = Game.new(deck.shuffled(1))
+  for _ in 0..5 { game.play([Move { keep: 0, dapple: 1 }; seats]) }
+  expect ask_keep(game).contains("This herd goes to Mabel, and 1 of it will come back to you.")
+  expect ask_dapple(game, 0).contains("if it comes back")
+
+  game.play([Move { keep: 0, dapple: 1 }; seats])
+  expect ask_keep(game).contains("This herd goes to Mabel, and won't come back.")
+  expect not ask_dapple(game, 0).contains("if it comes back")
+}
