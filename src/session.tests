@@ -59,3 +59,27 @@ test "the player is told who keeps a horse that it dappled" {
   line = session.answer("a").lines().first_where(it => it.starts_with("Mabel keeps {last.name} "))
   expect line is some(news) and news.ends_with(". It wears your dapple.")
 }
+
+test "a rival plays the same whatever is in a herd that hasn't reached it" {
+  cards = deck.shuffled(each(1, 2, 3))
+
+  // The player's herd keeps just one of its horses, and trades the rest with the undealt cards.
+  var other_cards = copy cards
+  for at in 1..10 { other_cards.swap(at, 40 + at) }
+  var one = Session(cards), other = Session(other_cards)
+  keep_then_pass(edit one, cards[0])
+  keep_then_pass(edit other, cards[0])
+
+  // After two turns, only Mabel has held that herd.
+  expect one.game.painters[1].passed != other.game.painters[1].passed
+  expect every seat in 2..seats {
+    one.game.painters[seat].passed == other.game.painters[seat].passed
+  }
+}
+
+// Keeps this horse on the first turn, and the first one that's offered on the second.
+fn keep_then_pass(edit session: Session, horse: Horse) {
+  keep = session.game.painters[player].herd.find(horse) else panic("the player was dealt it")
+  _ = session.answer("{replies.letter(keep)} {replies.letter((keep + 1) % 10)}")
+  _ = session.answer("a b")
+}
