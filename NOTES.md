@@ -17,3 +17,15 @@
 4. My score is the best that any legal grouping of my horses could make.
 5. A rival never peeks. It knows only the face-up stables and the herds that it has held itself.
 6. A slip of the keyboard never costs me a turn.
+
+## Other rules
+- All four painters move at once, so no rival sees your choice before it makes its own.
+- A choice with only one answer isn't asked: the dapple in a herd of two, and the last horse.
+- Painters who tie for the top score share the win.
+- Rare horses may also form pairs, larger matches and parades of their own coat, but not rainbows.
+- A horse can gain any number of dapples.
+- Replies ignore case, and spaces or commas between letters. `t`, `m` and `q` are short for `teams`,
+  `memory` and `quit`, and `help` and `?` mean `rules`.
+- The end of the input is the same as `quit`: no scores are printed, and the exit code is 0. A wrong
+  option, or input that can't be read, exits with 2.
+- The same seed and the same moves always give the same game. Nothing is saved.
