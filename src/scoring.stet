@@ -135,10 +135,7 @@ proof fn no_horses_no_teams(teams: [Team], stable: [Look]) {
   require is_legal(teams, stable), stable.is_empty()
   claim teams.is_empty()
 
-  if teams.first() is some(team) {
-    each_team_fits(teams, stable, team)
-    prove team.needs(team.leader()) > 0
-  }
+  if teams.first() is some(team) { prove team.needs(team.leader()) > 0 }
 }
 
 proof fn first_stays_out(teams: [Team], stable: [Look]) {
