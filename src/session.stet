@@ -1,5 +1,4 @@
 // One sitting at the table. It takes the player's lines, and returns the text to print.
-import arrays
 import ./game { Game, Seat, seats }
 import ./horses { Horse, looks_of }
 import ./moves { Move }
@@ -67,7 +66,7 @@ fn Session.play(edit self, move: Move) -> Text {
   }
 
   if @game.is_over() {
-    scores = arrays.map(@game.painters, painter => score(painter.stable))
+    scores = @game.painters.map(painter => score(painter.stable))
     return "{text}\n=== Final scores ===\n\n{team_sheets(@game)}\n\n{verdict(scores)}"
   }
 

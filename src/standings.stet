@@ -76,7 +76,9 @@ pub fn team_sheets(game: Game) -> Text {
 }
 
 // Names everyone who has the top score.
-pub fn verdict(scores: [Int; seats]) -> Text {
+pub fn verdict(scores: [Int]) -> Text {
+  require scores.size == seats
+
   top = scores.max() else panic("there are four scores")
   var winners = List<Text>()
   for seat, points in scores {

@@ -1,4 +1,3 @@
-import arrays
 import ./deck
 import ./helpers { named }
 import ./moves { Move }
@@ -36,7 +35,8 @@ test "the grid shows each stable by coat" {
 
   var game = Game.new(cards)
   for _ in 0..2 {
-    game.play(arrays.map(game.painters, painter => keep_planted(painter.herd)))
+    moves = game.painters.map(painter => keep_planted(painter.herd))
+    game.play([moves[0], moves[1], moves[2], moves[3]])
   }
 
   expect stables_grid(game) == """
