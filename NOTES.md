@@ -24,8 +24,9 @@
 - Painters who tie for the top score share the win.
 - Rare horses may also form pairs, larger matches and parades of their own coat, but not rainbows.
 - A horse can gain any number of dapples.
-- Replies ignore case, and spaces or commas between letters. `t`, `m` and `q` are short for `teams`,
-  `memory` and `quit`, and `help` and `?` mean `rules`.
+- Replies ignore case. Two letters need a space or a comma between them, so that hitting two keys
+  at once isn't a move. A whole move can't be taken back.
+- `t`, `m` and `q` are short for `teams`, `memory` and `quit`, and `help` and `?` mean `rules`.
 - The end of the input is the same as `quit`: no scores are printed, and the exit code is 0. A wrong
   option, or input that can't be read, exits with 2.
 - The same seed and the same moves always give the same game. Nothing is saved.

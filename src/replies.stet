@@ -26,13 +26,16 @@ pub fn parse(line: [u8], herd: [Horse], keeping: Size?) -> Reply {
 
   typed = line.utf8_lossy().trim().lower_ascii()
   if command_named(typed) is some(command) { return :command(command) }
-  letters = typed.bytes.filter(byte => not byte.is_space() and byte != ',')
-  if not (1 <= letters.size <= 2 and letters.all(byte => byte.is_letter())) {
+
+  // Letters have to stand apart, or a finger that hit two keys would make a whole move.
+  spaced = typed.replace(",", " ")
+  letters = spaced.words().list()
+  if not (1 <= letters.size <= 2 and letters.all(word => word.size == 1 and word[0].is_letter())) {
     return :mistake(:not_understood)
   }
 
-  first = position(letters[0], herd) else return :mistake(:no_such_horse)
-  last = position(letters[letters.size - 1], herd) else return :mistake(:no_such_horse)
+  first = position(letters[0][0], herd) else return :mistake(:no_such_horse)
+  last = position(letters[letters.size - 1][0], herd) else return :mistake(:no_such_horse)
   if letters.size == 2 { return whole_move(first, last) }
   if keeping is some(keep) and keep < herd.size { return whole_move(keep, last) }
 

@@ -6,7 +6,7 @@ fn reply(line: Str, keeping: Size?) -> Reply {
 
 test reply {
   "a c", none    => :play(Move { keep: 0, dapple: 2 })
-  "CA", none     => :play(Move { keep: 2, dapple: 0 })
+  "C A", none    => :play(Move { keep: 2, dapple: 0 })
   " b, a ", none => :play(Move { keep: 1, dapple: 0 })
   "b", none      => :keep(1)
   "c", 1         => :play(Move { keep: 1, dapple: 2 })
@@ -21,6 +21,9 @@ test reply {
   "é", none      => :mistake(:not_understood)
   "Help", none   => :command(:rules)
   "back", 1      => :command(:back)
+  "ca", none     => :mistake(:not_understood)
+  "t", none      => :command(:teams)
+  "m", none      => :command(:memory)
   "q", none      => :command(:quit)
 }
 
