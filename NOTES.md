@@ -26,7 +26,8 @@
 - A horse can gain any number of dapples.
 - Replies ignore case. Two letters need a space or a comma between them, so that hitting two keys
   at once isn't a move. A whole move can't be taken back.
-- `t`, `m` and `q` are short for `teams`, `memory` and `quit`, and `help` and `?` mean `rules`.
+- `t` and `m` are short for `teams` and `memory`, and `help` and `?` mean `rules`.
+- `quit` has to be typed in full. `q` is the key next to `a`, so it only says how to leave.
 - The end of the input is the same as `quit`: no scores are printed, and the exit code is 0. A wrong
   option, or input that can't be read, exits with 2.
 - The same seed and the same moves always give the same game. Nothing is saved.

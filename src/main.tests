@@ -12,6 +12,15 @@ test "the game can be left by quitting or by ending the input" with scenarios {
   })
 }
 
+test "hitting q for a doesn't end the game" with scenarios {
+  with_tool(() => {
+    advice = "To leave the game, type quit in full.\n"
+    slipped = run_command("--seed 1", input: "q\na\nq\nb\n").stdout
+    expect slipped.count(advice) == 2
+    expect slipped.replace(advice, "") == run_command("--seed 1", input: "a\nb\n").stdout
+  })
+}
+
 test "each question is printed before its answer is read" with scenarios {
   with_tool(() => {
     process = start_command("", has_terminal: true)

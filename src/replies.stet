@@ -8,6 +8,7 @@ pub table Mistake | advice: Str {
   not_understood  | "Type a horse's letter, or one of: rules, teams, memory, back, quit."
   no_such_horse   | "No horse in this herd has that letter."
   same_horse      | "The dapple has to go on a horse that you pass, and not on the one you keep."
+  short_quit      | "To leave the game, type quit in full."
 }
 
 pub type Reply =
@@ -24,8 +25,12 @@ pub fn parse(line: [u8], herd: [Horse], keeping: Size?) -> Reply {
   claim if result is :play(move) { move.is_allowed(herd) }
   claim if result is :keep(at) { at < herd.size }
 
+  // Nothing is saved, so it takes the whole word to end the game.
+  claim (result == :command(:quit)) == (line.utf8_lossy().trim().lower_ascii() == "quit")
+
   typed = line.utf8_lossy().trim().lower_ascii()
   if command_named(typed) is some(command) { return :command(command) }
+  if typed == "q" { return :mistake(:short_quit) }  // It's the key next to a.
 
   // Letters have to stand apart, or a finger that hit two keys would make a whole move.
   spaced = typed.replace(",", " ")
@@ -48,7 +53,6 @@ fn command_named(word: Str) -> Command? {
     "help" | "?" => :rules
     "t" => :teams
     "m" => :memory
-    "q" => :quit
     else => Command.from_name(word)
   }
 }

@@ -1,3 +1,4 @@
+import ./game { herd_size }
 import ./helpers { named }
 
 fn reply(line: Str, keeping: Size?) -> Reply {
@@ -24,7 +25,10 @@ test reply {
   "ca", none     => :mistake(:not_understood)
   "t", none      => :command(:teams)
   "m", none      => :command(:memory)
-  "q", none      => :command(:quit)
+  "q", none      => :mistake(:short_quit)
+  "Q", 1         => :mistake(:short_quit)
+  "q b", none    => :mistake(:no_such_horse)
+  " Quit ", 1    => :command(:quit)
 }
 
 test "with two horses, one letter is a whole move" {
@@ -32,7 +36,26 @@ test "with two horses, one letter is a whole move" {
 }
 
 test "each horse of a full herd is chosen by the letter that's shown for it" {
-  herd = List.filled(10, named("bay 0")[0])
-  at = each(0..10)
+  herd = List.filled(herd_size, named("bay 0")[0])
+  at = each(0..herd_size)
   expect parse("{letter(at)}", herd, none) == :keep(at)
+}
+
+test "no one or two keys end the game, or make a move unless one of them is a horse's letter" {
+  herd = List.filled(each(2, 3, herd_size), named("bay 0")[0])
+  keeping = Size.of(each(-1, 0))
+  for first in ' '..='~' {
+    for second in ' '..='~' {
+      line = "{first}{second}"
+      match parse(line, herd, keeping) {
+        :command(command) => expect command != :quit
+        :play(move) => {
+          chosen = if keeping is none { move.keep } else { move.dapple else panic("no dapple") }
+          expect line.replace(",", "").trim().lower_ascii() == "{letter(chosen)}"
+          expect keeping is not none or herd.size == 2
+        }
+        :keep(_) | :mistake(_) => {}
+      }
+    }
+  }
 }

@@ -5,8 +5,11 @@ import ./moves { allowed_moves }
 test "a move in two steps is the same as in one, whatever slips come between" {
   var direct = Session(deck.shuffled(3)), halting = Session(deck.shuffled(3))
   expected = direct.answer("c f")
-  for line in ["", "z", "a", "back", "rules", "c", "c", "k", "teams", "memory", "e e", "3"] {
+  for line in [
+    "", "z", "q", "a", "back", "rules", "c", "c", "k", "q", "teams", "memory", "e e", "3",
+  ] {
     _ = halting.answer(line)
+    expect not halting.is_finished()
   }
 
   expect halting.answer("f") == expected
