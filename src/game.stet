@@ -70,6 +70,11 @@ pub fn Game.seat_after(self, seat: Seat, passes: Seat) -> Seat {
 }
 
 pub fn Game.view(self, seat: Seat) -> View {
+  claim result.herd == @painters[seat].herd, result.passed == @painters[seat].passed
+  claim every passes, stable in result.stables {
+    stable == @painters[@seat_after(seat, passes)].stable
+  }
+
   painter = @painters[seat]
   stables = [
     painter.stable,
@@ -80,17 +85,22 @@ pub fn Game.view(self, seat: Seat) -> View {
   View { herd: painter.herd, passed: painter.passed, stables }
 }
 
+// Between these two states of the table, the painter in this seat made this move. It has the horse
+// that it kept, its neighbor has the rest, and that herd is all that it adds to its memory.
+pub spec fn was_played(move: Move, seat: Seat, before: Game, after: Game) -> Bool {
+  painter = before.painters[seat]
+  handed_on = after.painters[before.seat_after(seat, 1)].herd
+  move.is_allowed(painter.herd)
+    and after.painters[seat].stable == painter.stable + [painter.herd[move.keep]]
+    and move.leaves(painter.herd, handed_on)
+    and after.painters[seat].passed == painter.passed + [handed_on]
+}
+
 // Plays one turn, in which everyone moves at once.
 pub fn Game.play(edit self, moves: [Move; seats]) {
   require every seat, move in moves { move.is_allowed(@painters[seat].herd) }
 
-  claim every seat, before in old @painters {
-    handed_on = moves[seat].hand_on(before.herd)
-    @painters[seat].stable == before.stable + [before.herd[moves[seat].keep]]
-      and @painters[@seat_after(seat, 1)].herd == handed_on
-      and @painters[seat].passed == before.passed + [handed_on]
-  }
-
+  claim every seat, move in moves { was_played(move, seat, old self, self) }
   claim @deck == old @deck, @round == old @round
 
   @painters = [

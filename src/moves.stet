@@ -26,19 +26,23 @@ pub fn allowed_moves(herd: [Horse]) -> List<Move> {
 
 pub spec fn total_dapples(horses: [Horse]) -> Int { horses.sum(horse => horse.look.dapples) }
 
-// Returns the herd that the neighbor receives.
-pub fn Move.hand_on(self, herd: [Horse]) -> List<Horse> {
-  require @is_allowed(herd)
-
-  // Every other horse goes on as it was, except that the chosen one has one more dapple.
-  claim result.size == herd.size - 1
-  claim every at, after in result {
+// Every horse but the kept one is in `rest` as it was, except that the chosen one has one more
+// dapple.
+pub spec fn Move.leaves(self, herd: [Horse], rest: [Horse]) -> Bool {
+  rest.size == herd.size - 1 and every at, after in rest {
     was_at = if at < @keep { at } else { at + 1 }
     before = herd[was_at]
     after.name == before.name
       and after.look.coat == before.look.coat
       and after.look.dapples == before.look.dapples + (if @dapple == was_at { 1 } else { 0 })
   }
+}
+
+// Returns the herd that the neighbor receives.
+pub fn Move.hand_on(self, herd: [Horse]) -> List<Horse> {
+  require @is_allowed(herd)
+
+  claim @leaves(herd, result)
 
   // Nobody gets out of painting, or paints twice.
   claim if herd.size > 1 {

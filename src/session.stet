@@ -1,5 +1,5 @@
 // One sitting at the table. It takes the player's lines, and returns the text to print.
-import ./game { Game, Seat, seats }
+import ./game { Game, Seat, seats, was_played }
 import ./horses { Horse, looks_of }
 import ./moves { Move }
 import ./questions { ask_dapple, ask_keep, turn_heading }
@@ -81,6 +81,15 @@ fn Session.play(edit self, move: Move) -> Text {
 
 // The rivals choose before anything changes, so none of them sees the player's move first.
 fn Session.play_turn(edit self, move: Move) -> Text {
+  claim was_played(move, player, old @game, @game)
+
+  // Each rival plays what it chooses from its own view, with nothing added and nothing left out.
+  claim every seat in 0..seats {
+    if rival_at(seat) is some(rival) {
+      was_played(rival.choose((old @game).view(seat)), seat, old @game, @game)
+    }
+  }
+
   var moves = [move; seats]
   for seat in 0..seats {
     if rival_at(seat) is some(rival) { moves[seat] = rival.choose(@game.view(seat)) }

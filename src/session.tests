@@ -1,6 +1,12 @@
 import random
 import ./deck
 import ./moves { allowed_moves }
+import ./referee { Referee }
+
+fn typed(move: Move) -> Text {
+  dapple = move.dapple else panic("the last horse is never asked about")
+  "{replies.letter(move.keep)} {replies.letter(dapple)}"
+}
 
 test "a move in two steps is the same as in one, whatever slips come between" {
   var direct = Session(deck.shuffled(3)), halting = Session(deck.shuffled(3))
@@ -32,8 +38,7 @@ test "a whole game ends with each painter's best score" (seed: u32) {
     expect not session.is_finished()
     before = session.game.painters[player].herd
     move = rng.choice(allowed_moves(before)) else panic("the player has a herd")
-    dapple = move.dapple else panic("the last horse is never asked about")
-    text = session.answer("{replies.letter(move.keep)} {replies.letter(dapple)}")
+    text = session.answer(typed(move))
     expect session.game.painters[player].stable.has(before[move.keep])
     expect session.game.deck.all(horse => not text.contains("{horse.name} "))
   }
@@ -44,6 +49,20 @@ test "a whole game ends with each painter's best score" (seed: u32) {
     points = scoring.best_grouping(looks_of(painter.stable)).points
     expect text.contains("\n{painter_name(seat)}: {points} points\n")
   }
+}
+
+test "all game long, each rival plays from the herds that it passed and no others" {
+  set_time_limit(120s)
+  seed = each(1..=4)
+  cards = deck.shuffled(seed)
+  var session = Session(cards), referee = Referee(cards), rng = random.new(seed)
+  while rng.choice(allowed_moves(referee.herds[0])) is some(move) {
+    _ = session.answer(typed(move))
+    referee.play(move)
+    for seat in 0..seats { expect session.game.view(seat) == referee.view(seat) }
+  }
+
+  expect session.is_finished()
 }
 
 test "the rivals' moves don't depend on the player's move in the same turn" {
