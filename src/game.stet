@@ -19,6 +19,13 @@ pub type Game {
   pub readonly round: Size,  // Counts from 1.
   pub readonly deck: List<Horse>,
 }
+  claim @deck.size == (rounds - @round) * seats * herd_size
+
+  // Nobody is ever a turn ahead or behind.
+  claim every painter in @painters {
+    painter.herd.size == @painters[0].herd.size
+      and painter.stable.size + painter.herd.size == @round * herd_size
+  }
 
 // All that one painter knows.
 pub data View {
@@ -43,7 +50,7 @@ pub fn Game.is_over(self) -> Bool { @is_round_over() and @deck.is_empty() }
 pub fn Game.deal(edit self) {
   require @is_round_over(), @deck.size >= seats * herd_size
 
-  claim @deck == (old @deck)[seats * herd_size..]
+  claim @deck == (old @deck)[seats * herd_size..], @round == old @round + 1
   claim every seat, painter in @painters {
     is_permutation(painter.herd, (old @deck)[seat * herd_size..(seat + 1) * herd_size])
       and painter.stable == (old @painters)[seat].stable
@@ -65,6 +72,8 @@ fn Game.dealt_to(self, seat: Seat) -> Painter {
 pub fn Game.seat_after(self, seat: Seat, passes: Seat) -> Seat {
   // Nobody gets a herd twice before it has been all the way around.
   claim (result == seat) == (passes == 0)
+  claim if @round == 1 { result == (seat + passes) % seats }
+  claim if @round == 2 { seat == (result + passes) % seats }
 
   (if @round % 2 == 1 { seat + passes } else { seat + seats - passes }) % seats
 }

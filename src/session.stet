@@ -20,6 +20,8 @@ pub type Session {
   dappled: Set<Text> = Set(),  // The names of the horses that the player has painted.
   has_quit: Bool = false,
 }
+  // Until the game is over, the player has a choice to make.
+  claim @game.is_over() or @game.painters[player].herd.size >= 2
 
 pub fn Session.new(deck: [Horse]) -> Session { Session { game: Game.new(deck) } }
 
@@ -31,10 +33,45 @@ fn Session.question(self) -> Text {
   if @keeping is some(keep) { ask_dapple(@game, keep) } else { ask_keep(@game) }
 }
 
+// The painter made this move, and no other choice. A herd of two leaves the neighbor one horse,
+// which it keeps without being asked.
+pub spec fn was_played_out(move: Move, seat: Seat, before: Game, after: Game) -> Bool {
+  painter = before.painters[seat]
+  if painter.herd.size > 2 { return was_played(move, seat, before, after) }
+  stable = after.painters[seat].stable
+  neighbors_stable = after.painters[before.seat_after(seat, 1)].stable
+  move.is_allowed(painter.herd)
+    and stable.last() is some(last)
+    and stable == painter.stable + [painter.herd[move.keep]] + [last]
+    and neighbors_stable.last() is some(handed_on)
+    and move.leaves(painter.herd, [handed_on])
+}
+
 pub fn Session.answer(edit self, line: [u8]) -> Text {
-  // Only a whole, allowed move changes the game.
-  claim replies.parse(line, (old @game).painters[player].herd, old @keeping) is :play(_)
-    or @game == old @game
+  spec reply = replies.parse(line, (old @game).painters[player].herd, old @keeping)
+
+  // The move that's read is the one that's played, and nothing else changes the game.
+  claim if reply is :play(move) {
+    was_played_out(move, player, old @game, @game)
+  } else {
+    @game == old @game
+  }
+
+  // Each rival plays what it chooses from its own view, with nothing added and nothing left out.
+  claim every seat in 0..seats {
+    if reply is :play(_) and rival_at(seat) is some(rival) {
+      was_played_out(rival.choose((old @game).view(seat)), seat, old @game, @game)
+    }
+  }
+
+  // A slip neither loses half a move nor ends the game.
+  claim match reply {
+    :keep(at) => @keeping == at
+    :play(_) | :command(:back) => @keeping is none
+    else => @keeping == old @keeping
+  }
+
+  claim @has_quit == (old @has_quit or reply == :command(:quit))
 
   match replies.parse(line, @game.painters[player].herd, @keeping) {
     :play(move) => @play(move)
@@ -59,10 +96,18 @@ pub fn Session.answer(edit self, line: [u8]) -> Text {
 
 // Plays the move, and goes on until the player has another choice to make.
 fn Session.play(edit self, move: Move) -> Text {
+  claim was_played_out(move, player, old @game, @game)
+  claim every seat in 0..seats {
+    if rival_at(seat) is some(rival) {
+      was_played_out(rival.choose((old @game).view(seat)), seat, old @game, @game)
+    }
+  }
+
   @keeping = none
-  var text = "\n{@play_turn(move)}\n"
+  var text = "\n{play_turn(edit @game, edit @dappled, move)}\n"
   if @game.painters[player].herd.size == 1 {
-    text += "\nEach herd is down to its last horse.\n{@play_turn(Move { keep: 0, dapple: none })}\n"
+    last_turn = play_turn(edit @game, edit @dappled, Move { keep: 0, dapple: none })
+    text += "\nEach herd is down to its last horse.\n{last_turn}\n"
   }
 
   if @game.is_over() {
@@ -80,37 +125,35 @@ fn Session.play(edit self, move: Move) -> Text {
 }
 
 // The rivals choose before anything changes, so none of them sees the player's move first.
-fn Session.play_turn(edit self, move: Move) -> Text {
-  claim was_played(move, player, old @game, @game)
-
-  // Each rival plays what it chooses from its own view, with nothing added and nothing left out.
+fn play_turn(edit game: Game, edit dappled: Set<Text>, move: Move) -> Text {
+  claim was_played(move, player, old game, game)
   claim every seat in 0..seats {
     if rival_at(seat) is some(rival) {
-      was_played(rival.choose((old @game).view(seat)), seat, old @game, @game)
+      was_played(rival.choose((old game).view(seat)), seat, old game, game)
     }
   }
 
   var moves = [move; seats]
   for seat in 0..seats {
-    if rival_at(seat) is some(rival) { moves[seat] = rival.choose(@game.view(seat)) }
+    if rival_at(seat) is some(rival) { moves[seat] = rival.choose(game.view(seat)) }
   }
 
-  news = List.filled_by(seats, seat => @describe(seat, moves[seat]))
-  if move.dapple is some(at) { @dappled.add(@game.painters[player].herd[at].name) }
-  @game.play(moves)  // allow(slow-guard): the check covers just four moves.
+  news = List.filled_by(seats, seat => describe(game, dappled, seat, moves[seat]))
+  if move.dapple is some(at) { dappled.add(game.painters[player].herd[at].name) }
+  game.play(moves)  // allow(slow-guard): the check covers just four moves.
   news.join("\n")
 }
 
 // Everyone sees which horse was kept, but only its painter knows where a dapple went.
-fn Session.describe(self, seat: Seat, move: Move) -> Text {
-  painter = @game.painters[seat]
+fn describe(game: Game, dappled: Set<Text>, seat: Seat, move: Move) -> Text {
+  painter = game.painters[seat]
   kept = painter.herd[move.keep]
   points = points_added(looks_of(painter.stable), kept.look)
   what = "{kept.name} ({kept.look.label()}){if points > 0 { " for +{points}" } else { "" }}"
-  remark = if @dappled.has(kept.name) { " It wears your dapple." } else { "" }
+  remark = if dappled.has(kept.name) { " It wears your dapple." } else { "" }
   if seat != player { return "{painter_name(seat)} keeps {what}.{remark}" }
   at = move.dapple else return "You keep {what}.{remark}"
-  dappled = painter.herd[at]
-  painting = "You dapple {dappled.name} (now {dappled.look.dappled().label()})."
+  painted = painter.herd[at]
+  painting = "You dapple {painted.name} (now {painted.look.dappled().label()})."
   "You keep {what}.{remark}\n{painting}"
 }
