@@ -1,5 +1,6 @@
 // Shorthand for the tests.
 import ./horses { Coat, Horse, Look }
+import ./scoring { best_grouping }
 
 // Reads a look such as "bay 2".
 pub fn look(text: Str) -> Look {
@@ -20,3 +21,5 @@ pub fn named(text: Str, prefix: Str = "Horse") -> List<Horse> {
   all = looks(text)
   List.filled_by(all.size, at => Horse { name: "{prefix}{at}", look: all[at] })
 }
+
+pub fn best_points(stable: [Horse]) -> Int { best_grouping(stable.map(horse => horse.look)).points }

@@ -6,7 +6,7 @@ import ./questions { ask_dapple, ask_keep, turn_heading }
 import ./recollection { herds_on_the_way }
 import ./replies
 import ./scoring { points_added }
-import ./standings { painter_name, player, rival_at, score, team_sheets, verdict }
+import ./standings { painter_name, player, rival_at, team_sheets, verdict }
 
 const rules_file: [u8] = embed "rules.txt"
 
@@ -111,8 +111,7 @@ fn Session.play(edit self, move: Move) -> Text {
   }
 
   if @game.is_over() {
-    scores = @game.painters.map(painter => score(painter.stable))
-    return "{text}\n=== Final scores ===\n\n{team_sheets(@game)}\n\n{verdict(scores)}"
+    return "{text}\n=== Final scores ===\n\n{team_sheets(@game)}\n\n{verdict(@game)}"
   }
 
   if @game.is_round_over() {

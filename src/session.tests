@@ -1,5 +1,6 @@
 import random
 import ./deck
+import ./helpers { best_points }
 import ./moves { allowed_moves }
 import ./referee { Referee }
 
@@ -31,7 +32,7 @@ test "the horses that are shown beside the letters are the ones that are kept an
   expect session.game.painters[player].stable.map(horse => horse.name) == ["Sorrel"]
 }
 
-test "a whole game ends with each painter's best score" (seed: u32) {
+test "a whole game ends with each painter's best score, and the best of those wins" (seed: u32) {
   set_time_limit(120s)
   var session = Session(deck.shuffled(seed)), rng = random.new(seed), text = ""
   for _ in 0..18 {
@@ -44,10 +45,14 @@ test "a whole game ends with each painter's best score" (seed: u32) {
   }
 
   expect session.is_finished()
-  for seat, painter in session.game.painters {
-    expect painter.stable.size == 20
-    points = scoring.best_grouping(looks_of(painter.stable)).points
-    expect text.contains("\n{painter_name(seat)}: {points} points\n")
+  scores = session.game.painters.map(painter => best_points(painter.stable))
+  top = scores.max() else panic("there are four scores")
+  (_, some(last_line)) = text.cut_last('\n') else panic("the scores take many lines")
+  expect last_line.ends_with(" with {top}.") or last_line == "You win with {top}!"
+  for seat, name in ["You", "Mabel", "Otto", "Wren"] {
+    expect session.game.painters[seat].stable.size == 20
+    expect text.contains("\n{name}: {scores[seat]} points\n")
+    expect last_line.contains(name) == (scores[seat] == top)
   }
 }
 

@@ -3,7 +3,7 @@ import unicode
 import ./game { Game, Seat, seats }
 import ./horses { Coat, Horse, Look, looks_of }
 import ./rivals { Rival }
-import ./scoring { best_grouping }
+import ./scoring { best_grouping, is_legal, total_points }
 import ./teams { Team }
 
 // The player has the first seat, and the rivals have the rest in the order of their table.
@@ -13,7 +13,15 @@ pub fn rival_at(seat: Seat) -> Rival? { Rival.all.get(seat - 1) }
 
 pub fn painter_name(seat: Seat) -> Text { rival_at(seat)?.title else "You" }
 
-pub fn score(stable: [Horse]) -> Int { best_grouping(looks_of(stable)).points }
+pub fn score(stable: [Horse]) -> Int {
+  spec looks = stable.map(horse => horse.look)
+  claim any teams: [Team] { is_legal(teams, looks) and total_points(teams) == result }
+  claim every teams: [Team] {
+    if is_legal(teams, looks) { total_points(teams) <= result }
+  }
+
+  best_grouping(looks_of(stable)).points
+}
 
 // Lines up the columns, and indents the rows.
 pub fn columns(rows: [List<Text>]) -> Text {
@@ -75,20 +83,27 @@ pub fn team_sheets(game: Game) -> Text {
   List.filled_by(seats, seat => team_sheet(seat, game.painters[seat].stable)).join("\n\n")
 }
 
-// Names everyone who has the top score.
-pub fn verdict(scores: [Int]) -> Text {
-  require scores.size == seats
-
-  top = scores.max() else panic("there are four scores")
-  var winners = List<Text>()
-  for seat, points in scores {
-    if points == top { winners.push(painter_name(seat)) }
+fn winners(game: Game) -> List<Seat> {
+  // A painter wins exactly when nobody's whole stable scores more than its own.
+  claim every seat in 0..seats {
+    result.has(seat)
+      == every other in game.painters { score(other.stable) <= score(game.painters[seat].stable) }
   }
 
-  last = winners.pop() else panic("someone has the top score")
-  if not winners.is_empty() {
-    return "{winners.join(", ")} and {last} share the win with {top}."
+  scores = game.painters.map(painter => score(painter.stable))
+  List
+    .filled_by(seats, seat => Seat(seat))
+    .filter(seat => scores.all(other => other <= scores[seat]))
+}
+
+pub fn verdict(game: Game) -> Text {
+  var others = winners(game)
+  last = others.pop() else panic("someone has the top score")
+  top = score(game.painters[last].stable)
+  if not others.is_empty() {
+    names = others.map(seat => painter_name(seat)).join(", ")
+    return "{names} and {painter_name(last)} share the win with {top}."
   }
 
-  if scores[player] == top { "You win with {top}!" } else { "{last} wins with {top}." }
+  if last == player { "You win with {top}!" } else { "{painter_name(last)} wins with {top}." }
 }

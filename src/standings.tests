@@ -1,12 +1,22 @@
 import ./deck
-import ./helpers { named }
+import ./helpers { looks, named }
 import ./moves { Move }
 
-test verdict {
-  [40, 39, 12, 0]  => "You win with 40!"
-  [40, 39, 41, 0]  => "Otto wins with 41."
-  [40, 39, 12, 40] => "You and Wren share the win with 40."
-  [1, 40, 40, 40]  => "Mabel, Otto and Wren share the win with 40."
+// The verdict on a table where each painter has kept one of these horses.
+fn verdict_on(kept: Str) -> Text {
+  var cards = deck.shuffled(1)
+  for at in 0..40 { cards[at].look = looks(kept)[at / 10] }
+  var game = Game.new(cards)
+  game.play([Move { keep: 0, dapple: 1 }; seats])
+  verdict(game)
+}
+
+test verdict_on {
+  "gold 3, gold 1, bay 0, bay 0"   => "You win with 6!"
+  "gold 1, gold 1, gold 3, bay 0"  => "Otto wins with 6."
+  "gold 3, gold 1, bay 0, pearl 1" => "You and Wren share the win with 6."
+  "bay 0, gold 1, gold 1, gold 1"  => "Mabel, Otto and Wren share the win with 2."
+  "bay 0, bay 0, bay 0, bay 0"     => "You, Mabel, Otto and Wren share the win with 0."
 }
 
 test "a team sheet shows every horse once" {
