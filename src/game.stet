@@ -12,6 +12,7 @@ pub data Painter {
   herd: List<Horse> = [],
   stable: List<Horse> = [],
   passed: List<List<Horse>> = [],  // The herds that it handed on this round, oldest first.
+  painted: List<Text> = [],  // The horse's name, for each dapple that it has painted in this game.
 }
 
 pub type Game {
@@ -54,6 +55,7 @@ pub fn Game.deal(edit self) {
   claim every seat, painter in @painters {
     is_permutation(painter.herd, (old @deck)[seat * herd_size..(seat + 1) * herd_size])
       and painter.stable == (old @painters)[seat].stable
+      and painter.painted == (old @painters)[seat].painted
       and painter.passed.is_empty()
   }
 
@@ -65,7 +67,7 @@ pub fn Game.deal(edit self) {
 // A herd is dealt in order of coats, which makes it easier to read.
 fn Game.dealt_to(self, seat: Seat) -> Painter {
   cards = @deck[seat * herd_size..(seat + 1) * herd_size]
-  Painter { herd: cards.sorted_by(horse => horse.look.sort_key()), stable: @painters[seat].stable }
+  Painter { ..@painters[seat], herd: cards.sorted_by(horse => horse.look.sort_key()), passed: [] }
 }
 
 // Returns who holds this seat's herd after so many passes. Each round reverses the direction.
@@ -94,6 +96,12 @@ pub fn Game.view(self, seat: Seat) -> View {
   View { herd: painter.herd, passed: painter.passed, stables }
 }
 
+// The painter's record gains the dapple of this move, and no other.
+pub spec fn was_painted(move: Move, before: Painter, after: Painter) -> Bool {
+  at = move.dapple else return after.painted == before.painted
+  at < before.herd.size and after.painted == before.painted + [before.herd[at].name]
+}
+
 // Between these two states of the table, the painter in this seat made this move. It has the horse
 // that it kept, its neighbor has the rest, and that herd is all that it adds to its memory.
 pub spec fn was_played(move: Move, seat: Seat, before: Game, after: Game) -> Bool {
@@ -103,6 +111,7 @@ pub spec fn was_played(move: Move, seat: Seat, before: Game, after: Game) -> Boo
     and after.painters[seat].stable == painter.stable + [painter.herd[move.keep]]
     and move.leaves(painter.herd, handed_on)
     and after.painters[seat].passed == painter.passed + [handed_on]
+    and was_painted(move, painter, after.painters[seat])
 }
 
 // Plays one turn, in which everyone moves at once.
@@ -127,6 +136,7 @@ fn Game.after_turn(self, seat: Seat, moves: [Move; seats]) -> Painter {
     herd: moves[giver].hand_on(@painters[giver].herd),
     stable: painter.stable + [painter.herd[moves[seat].keep]],
     passed: painter.passed + [moves[seat].hand_on(painter.herd)],
+    painted: painter.painted + moves[seat].painted_names(painter.herd),
   }
 }
 

@@ -31,6 +31,11 @@ test "no horse or dapple is lost, copied or moved in a whole game" (seed: Int) {
     everywhere = game.deck + game.painters.flat_map(painter => painter.herd + painter.stable)
     expect everywhere.size == 80
     expect Map.of(everywhere, horse => (horse.name, horse.look)) == expected
+    painted = game.painters.flat_map(painter => painter.painted)
+    expect cards.all(card => {
+      expected.get(card.name)?.dapples == card.look.dapples + painted.count(it => it == card.name)
+    })
+
     expect game.painters.all(painter => painter.stable.size == turns)
   }
 

@@ -24,6 +24,11 @@ pub fn allowed_moves(herd: [Horse]) -> List<Move> {
   moves
 }
 
+// The name of the horse that gets the dapple, if any does.
+pub fn Move.painted_names(self, herd: [Horse]) -> List<Text> {
+  if @dapple is some(at) { [herd[at].name] } else { [] }
+}
+
 pub spec fn total_dapples(horses: [Horse]) -> Int { horses.sum(horse => horse.look.dapples) }
 
 // Every horse but the kept one is in `rest` as it was, except that the chosen one has one more

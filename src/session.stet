@@ -1,5 +1,5 @@
 // One sitting at the table. It takes the player's lines, and returns the text to print.
-import ./game { Game, Seat, seats, was_played }
+import ./game { Game, Seat, herd_size, seats, was_painted, was_played }
 import ./horses { Horse, looks_of }
 import ./moves { Move }
 import ./questions { ask_dapple, ask_keep, turn_heading }
@@ -17,7 +17,6 @@ pub const farewell = "You put down your brush. The game is left unfinished."
 pub type Session {
   pub readonly game: Game,
   keeping: Size? = none,  // The horse that the player has chosen, while the dapple is undecided.
-  dappled: Set<Text> = Set(),  // The names of the horses that the player has painted.
   has_quit: Bool = false,
 }
   // Until the game is over, the player has a choice to make.
@@ -45,6 +44,7 @@ pub spec fn was_played_out(move: Move, seat: Seat, before: Game, after: Game) ->
     and stable == painter.stable + [painter.herd[move.keep]] + [last]
     and neighbors_stable.last() is some(handed_on)
     and move.leaves(painter.herd, [handed_on])
+    and was_painted(move, painter, after.painters[seat])
 }
 
 pub fn Session.answer(edit self, line: [u8]) -> Text {
@@ -94,37 +94,54 @@ pub fn Session.answer(edit self, line: [u8]) -> Text {
   }
 }
 
-// Plays the move, and goes on until the player has another choice to make.
 fn Session.play(edit self, move: Move) -> Text {
-  claim was_played_out(move, player, old @game, @game)
+  @keeping = none
+  news = play_out(edit @game, move)
+  if @game.is_over() {
+    return "{news}\n=== Final scores ===\n\n{team_sheets(@game)}\n\n{verdict(@game)}"
+  }
+
+  "{news}{turn_heading(@game)}\n{@question()}"
+}
+
+// Plays the move, and goes on until the player has another choice to make.
+fn play_out(edit game: Game, move: Move) -> Text {
+  require game.painters[player].herd.size >= 2
+
+  claim game.is_over() or game.painters[player].herd.size >= 2
+  claim was_played_out(move, player, old game, game)
   claim every seat in 0..seats {
     if rival_at(seat) is some(rival) {
-      was_played_out(rival.choose((old @game).view(seat)), seat, old @game, @game)
+      was_played_out(rival.choose((old game).view(seat)), seat, old game, game)
     }
   }
 
-  @keeping = none
-  var text = "\n{play_turn(edit @game, edit @dappled, move)}\n"
-  if @game.painters[player].herd.size == 1 {
-    last_turn = play_turn(edit @game, edit @dappled, Move { keep: 0, dapple: none })
-    text += "\nEach herd is down to its last horse.\n{last_turn}\n"
+  news = "\n{play_turn(edit game, move)}\n"
+  if game.painters[player].herd.size > 1 { news } else { news + end_round(edit game) }
+}
+
+// Everyone keeps its last horse, and then any next round is dealt.
+fn end_round(edit game: Game) -> Text {
+  require game.painters[player].herd.size == 1
+
+  claim game.is_over() or game.painters[player].herd.size == herd_size
+  claim every seat, painter in (old game).painters {
+    game.painters[seat].stable == painter.stable + [painter.herd[0]]
+      and game.painters[seat].painted == painter.painted
   }
 
-  if @game.is_over() {
-    return "{text}\n=== Final scores ===\n\n{team_sheets(@game)}\n\n{verdict(@game)}"
-  }
+  last_turn = play_turn(edit game, Move { keep: 0, dapple: none })
+  var text = "\nEach herd is down to its last horse.\n{last_turn}\n"
+  if game.is_over() { return text }
 
-  if @game.is_round_over() {
-    text += "\n=== After round {@game.round} ===\n\n{team_sheets(@game)}\n"
-    text += "\nFresh herds are dealt, and they go around the other way.\n"
-    @game.deal()
-  }
-
-  "{text}{turn_heading(@game)}\n{@question()}"
+  text += "\n=== After round {game.round} ===\n\n{team_sheets(game)}\n"
+  text += "\nFresh herds are dealt, and they go around the other way.\n"
+  game.deal()
+  text
 }
 
 // The rivals choose before anything changes, so none of them sees the player's move first.
-fn play_turn(edit game: Game, edit dappled: Set<Text>, move: Move) -> Text {
+fn play_turn(edit game: Game, move: Move) -> Text {
   claim was_played(move, player, old game, game)
   claim every seat in 0..seats {
     if rival_at(seat) is some(rival) {
@@ -137,19 +154,18 @@ fn play_turn(edit game: Game, edit dappled: Set<Text>, move: Move) -> Text {
     if rival_at(seat) is some(rival) { moves[seat] = rival.choose(game.view(seat)) }
   }
 
-  news = List.filled_by(seats, seat => describe(game, dappled, seat, moves[seat]))
-  if move.dapple is some(at) { dappled.add(game.painters[player].herd[at].name) }
+  news = List.filled_by(seats, seat => describe(game, seat, moves[seat]))
   game.play(moves)  // allow(slow-guard): the check covers just four moves.
   news.join("\n")
 }
 
 // Everyone sees which horse was kept, but only its painter knows where a dapple went.
-fn describe(game: Game, dappled: Set<Text>, seat: Seat, move: Move) -> Text {
+fn describe(game: Game, seat: Seat, move: Move) -> Text {
   painter = game.painters[seat]
   kept = painter.herd[move.keep]
   points = points_added(looks_of(painter.stable), kept.look)
   what = "{kept.name} ({kept.look.label()}){if points > 0 { " for +{points}" } else { "" }}"
-  remark = if dappled.has(kept.name) { " It wears your dapple." } else { "" }
+  remark = if game.painters[player].painted.has(kept.name) { " It wears your dapple." } else { "" }
   if seat != player { return "{painter_name(seat)} keeps {what}.{remark}" }
   at = move.dapple else return "You keep {what}.{remark}"
   painted = painter.herd[at]
