@@ -1,5 +1,5 @@
 // The table: who holds which horses, and what each painter is allowed to know.
-import ./horses { Horse }
+import ./horses { Coat, Horse, copies_of, dapples_on }
 import ./moves { Move }
 
 pub const seats = 4
@@ -19,6 +19,7 @@ pub type Game {
   pub readonly painters: [Painter; seats],
   pub readonly round: Size,  // Counts from 1.
   pub readonly deck: List<Horse>,
+  pub readonly printed: List<Horse>,  // All the cards, as they were before the first deal.
 }
   claim @deck.size == (rounds - @round) * seats * herd_size
 
@@ -27,6 +28,37 @@ pub type Game {
     painter.herd.size == @painters[0].herd.size
       and painter.stable.size + painter.herd.size == @round * herd_size
   }
+
+  // No horse is ever lost or copied, and none changes its coat.
+  claim every name: Text, coat: Coat {
+    copies_of(name, coat, @printed)
+      == copies_of(name, coat, @deck)
+        + @painters[0].copies(name, coat)
+        + @painters[1].copies(name, coat)
+        + @painters[2].copies(name, coat)
+        + @painters[3].copies(name, coat)
+  }
+
+  // Wherever a horse is, it has the dapples that were printed on it and those painted on it since.
+  claim every name: Text {
+    dapples_on(name, @printed)
+      == dapples_on(name, @deck)
+        + @painters[0].dapple_balance(name)
+        + @painters[1].dapple_balance(name)
+        + @painters[2].dapple_balance(name)
+        + @painters[3].dapple_balance(name)
+  }
+
+  claim every method { @printed == old @printed }
+
+spec fn Painter.copies(self, name: Text, coat: Coat) -> Int {
+  copies_of(name, coat, @herd) + copies_of(name, coat, @stable)
+}
+
+// The dapples that it holds on horses of this name, less those that it has painted on them.
+spec fn Painter.dapple_balance(self, name: Text) -> Int {
+  dapples_on(name, @herd) + dapples_on(name, @stable) - @painted.count_of(name)
+}
 
 // All that one painter knows.
 pub data View {
@@ -38,7 +70,15 @@ pub data View {
 pub fn Game.new(deck: [Horse]) -> Game {
   require deck.size == rounds * seats * herd_size
 
-  var game = Game { painters: [Painter {}, Painter {}, Painter {}, Painter {}], round: 0, deck }
+  claim result.printed == deck, result.painters.all(painter => painter.painted.is_empty())
+
+  var game = Game {
+    painters: [Painter {}, Painter {}, Painter {}, Painter {}],
+    round: 0,
+    deck,
+    printed: deck,
+  }
+
   game.deal()
   game
 }
@@ -59,6 +99,7 @@ pub fn Game.deal(edit self) {
       and painter.passed.is_empty()
   }
 
+  prove @deck == @deck[0..10] + @deck[10..20] + @deck[20..30] + @deck[30..40] + @deck[40..]
   @painters = [@dealt_to(0), @dealt_to(1), @dealt_to(2), @dealt_to(3)]
   @deck.remove_range(0, seats * herd_size)
   @round += 1
@@ -66,6 +107,15 @@ pub fn Game.deal(edit self) {
 
 // A herd is dealt in order of coats, which makes it easier to read.
 fn Game.dealt_to(self, seat: Seat) -> Painter {
+  require @deck.size >= seats * herd_size
+
+  spec dealt = @deck[seat * herd_size..(seat + 1) * herd_size]
+  claim every name: Text, coat: Coat {
+    copies_of(name, coat, result.herd) == copies_of(name, coat, dealt)
+  }
+
+  claim every name: Text { dapples_on(name, result.herd) == dapples_on(name, dealt) }
+
   cards = @deck[seat * herd_size..(seat + 1) * herd_size]
   Painter { ..@painters[seat], herd: cards.sorted_by(horse => horse.look.sort_key()), passed: [] }
 }
@@ -130,6 +180,20 @@ pub fn Game.play(edit self, moves: [Move; seats]) {
 }
 
 fn Game.after_turn(self, seat: Seat, moves: [Move; seats]) -> Painter {
+  spec was = @painters[seat]
+  spec handed_on = moves[seat].hand_on(was.herd)
+  claim every name: Text, coat: Coat {
+    result.copies(name, coat)
+      == was.copies(name, coat)
+        + copies_of(name, coat, result.herd)
+        - copies_of(name, coat, handed_on)
+  }
+
+  claim every name: Text {
+    result.dapple_balance(name)
+      == was.dapple_balance(name) + dapples_on(name, result.herd) - dapples_on(name, handed_on)
+  }
+
   painter = @painters[seat]
   giver = @seat_after(seat, seats - 1)
   Painter {
@@ -147,4 +211,67 @@ pub proof fn view_hides_other_herds(one: Game, other: Game, seat: Seat) {
   require every at in 0..seats { one.painters[at].stable == other.painters[at].stable }
 
   claim one.view(seat) == other.view(seat)
+}
+
+// A horse in a stable is scored with its printed dapples and each one that anybody painted on it.
+pub proof fn dapples_stay(game: Game, seat: Seat, horse: Horse, card: Horse) {
+  require game.painters[seat].stable.has(horse), game.printed.has(card), card.name == horse.name
+  require game.printed.count(other => other.name == card.name) == 1
+
+  claim horse.look.coat == card.look.coat
+  claim horse.look.dapples
+    == card.look.dapples + game.painters.sum(painter => painter.painted.count_of(horse.name))
+
+  name = card.name
+  p = game.painters
+  everywhere = game.deck
+    + p[0].herd
+    + p[0].stable
+    + p[1].herd
+    + p[1].stable
+    + p[2].herd
+    + p[2].stable
+    + p[3].herd
+    + p[3].stable
+  prove every coat: Coat {
+    copies_of(name, coat, game.printed) == if coat == card.look.coat { 1 } else { 0 }
+  }
+
+  prove dapples_on(name, game.printed) == card.look.dapples
+  prove every coat: Coat {
+    copies_of(name, coat, everywhere) == copies_of(name, coat, game.printed)
+  }
+
+  prove everywhere.has(horse)
+  prove horse.look.coat == card.look.coat
+  dapples_of_only(horse, everywhere)
+  prove p.sum(painter => painter.painted.count_of(name))
+    == p[0].painted.count_of(name)
+      + p[1].painted.count_of(name)
+      + p[2].painted.count_of(name)
+      + p[3].painted.count_of(name)
+  prove dapples_on(name, everywhere)
+    == card.look.dapples
+      + p[0].painted.count_of(name)
+      + p[1].painted.count_of(name)
+      + p[2].painted.count_of(name)
+      + p[3].painted.count_of(name)
+}
+
+proof fn dapples_of_only(horse: Horse, horses: [Horse]) {
+  require horses.has(horse)
+  require every coat: Coat {
+    copies_of(horse.name, coat, horses) <= if coat == horse.look.coat { 1 } else { 0 }
+  }
+
+  claim dapples_on(horse.name, horses) == horse.look.dapples
+
+  at = horses.find(horse) else return
+  others = horses.without(at)
+  prove every coat: Coat { copies_of(horse.name, coat, others) == 0 }
+  prove every other in others { other.name != horse.name } by {
+    prove copies_of(horse.name, other.look.coat, others) == 0
+  }
+
+  prove dapples_on(horse.name, others) == 0
 }

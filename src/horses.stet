@@ -27,3 +27,11 @@ pub fn Look.label(self) -> Text { "{@coat.name} {@dapples}" }
 pub data Horse { name: Text, look: Look }
 
 pub fn looks_of(horses: [Horse]) -> List<Look> { horses.map(horse => horse.look) }
+
+pub spec fn copies_of(name: Text, coat: Coat, horses: [Horse]) -> Int {
+  horses.count(horse => horse.name == name and horse.look.coat == coat)
+}
+
+pub spec fn dapples_on(name: Text, horses: [Horse]) -> Int {
+  horses.sum(horse => if horse.name == name { horse.look.dapples } else { 0 })
+}

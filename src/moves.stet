@@ -1,5 +1,5 @@
 // What one painter does with one herd.
-import ./horses { Horse }
+import ./horses { Coat, Horse, copies_of, dapples_on }
 
 // Both are positions in the herd as it was received.
 pub data Move { keep: Size, dapple: Size? }
@@ -52,6 +52,17 @@ pub fn Move.hand_on(self, herd: [Horse]) -> List<Horse> {
   // Nobody gets out of painting, or paints twice.
   claim if herd.size > 1 {
     total_dapples(result) + herd[@keep].look.dapples == total_dapples(herd) + 1
+  }
+
+  // The kept horse and the rest make up the herd, and only the painted one's dapples change.
+  claim every name: Text, coat: Coat {
+    copies_of(name, coat, result) + copies_of(name, coat, [herd[@keep]])
+      == copies_of(name, coat, herd)
+  }
+
+  claim every name: Text {
+    dapples_on(name, result) + dapples_on(name, [herd[@keep]])
+      == dapples_on(name, herd) + @painted_names(herd).count_of(name)
   }
 
   var rest = copy herd

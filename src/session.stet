@@ -22,7 +22,14 @@ pub type Session {
   // Until the game is over, the player has a choice to make.
   claim @game.is_over() or @game.painters[player].herd.size >= 2
 
-pub fn Session.new(deck: [Horse]) -> Session { Session { game: Game.new(deck) } }
+  // It's the same game from the deal to the final scores.
+  claim every method { @game.printed == (old @game).printed }
+
+pub fn Session.new(deck: [Horse]) -> Session {
+  claim result.game.printed == deck, result.game.painters.all(painter => painter.painted.is_empty())
+
+  Session { game: Game.new(deck) }
+}
 
 pub fn Session.is_finished(self) -> Bool { @has_quit or @game.is_over() }
 
