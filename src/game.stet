@@ -1,4 +1,6 @@
 // The table: who holds which horses, and what each painter is allowed to know.
+part game_lemmas
+
 import ./horses { Coat, Horse, copies_of, dapples_on }
 import ./moves { Move }
 
@@ -202,76 +204,4 @@ fn Game.after_turn(self, seat: Seat, moves: [Move; seats]) -> Painter {
     passed: painter.passed + [moves[seat].hand_on(painter.herd)],
     painted: painter.painted + moves[seat].painted_names(painter.herd),
   }
-}
-
-// Nobody peeks: two games that differ only in the deck, or in the herds that other painters hold or
-// have held, look exactly the same from this seat.
-pub proof fn view_hides_other_herds(one: Game, other: Game, seat: Seat) {
-  require one.round == other.round, one.painters[seat] == other.painters[seat]
-  require every at in 0..seats { one.painters[at].stable == other.painters[at].stable }
-
-  claim one.view(seat) == other.view(seat)
-}
-
-// A horse in a stable is scored with its printed dapples and each one that anybody painted on it.
-pub proof fn dapples_stay(game: Game, seat: Seat, horse: Horse, card: Horse) {
-  require game.painters[seat].stable.has(horse), game.printed.has(card), card.name == horse.name
-  require game.printed.count(other => other.name == card.name) == 1
-
-  claim horse.look.coat == card.look.coat
-  claim horse.look.dapples
-    == card.look.dapples + game.painters.sum(painter => painter.painted.count_of(horse.name))
-
-  name = card.name
-  p = game.painters
-  everywhere = game.deck
-    + p[0].herd
-    + p[0].stable
-    + p[1].herd
-    + p[1].stable
-    + p[2].herd
-    + p[2].stable
-    + p[3].herd
-    + p[3].stable
-  prove every coat: Coat {
-    copies_of(name, coat, game.printed) == if coat == card.look.coat { 1 } else { 0 }
-  }
-
-  prove dapples_on(name, game.printed) == card.look.dapples
-  prove every coat: Coat {
-    copies_of(name, coat, everywhere) == copies_of(name, coat, game.printed)
-  }
-
-  prove everywhere.has(horse)
-  prove horse.look.coat == card.look.coat
-  dapples_of_only(horse, everywhere)
-  prove p.sum(painter => painter.painted.count_of(name))
-    == p[0].painted.count_of(name)
-      + p[1].painted.count_of(name)
-      + p[2].painted.count_of(name)
-      + p[3].painted.count_of(name)
-  prove dapples_on(name, everywhere)
-    == card.look.dapples
-      + p[0].painted.count_of(name)
-      + p[1].painted.count_of(name)
-      + p[2].painted.count_of(name)
-      + p[3].painted.count_of(name)
-}
-
-proof fn dapples_of_only(horse: Horse, horses: [Horse]) {
-  require horses.has(horse)
-  require every coat: Coat {
-    copies_of(horse.name, coat, horses) <= if coat == horse.look.coat { 1 } else { 0 }
-  }
-
-  claim dapples_on(horse.name, horses) == horse.look.dapples
-
-  at = horses.find(horse) else return
-  others = horses.without(at)
-  prove every coat: Coat { copies_of(horse.name, coat, others) == 0 }
-  prove every other in others { other.name != horse.name } by {
-    prove copies_of(horse.name, other.look.coat, others) == 0
-  }
-
-  prove dapples_on(horse.name, others) == 0
 }
