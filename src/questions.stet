@@ -1,9 +1,9 @@
 // What the player is shown before each half of a move.
 import ./game { Game, herd_size, rounds, seats }
-import ./horses { Horse, Look, looks_of }
+import ./hints { hint }
+import ./horses { Horse }
 import ./recollection { change_since_passed }
 import ./replies { letter }
-import ./scoring { points_added }
 import ./standings { columns, painter_name, player, stables_grid }
 
 pub fn turn_heading(game: Game) -> Text {
@@ -18,8 +18,7 @@ fn comes_back(herd: [Horse]) -> Bool { herd.size > seats }
 
 fn neighbor_name(game: Game) -> Text { painter_name(game.seat_after(player, 1)) }
 
-fn gain(stable: [Horse], look: Look) -> Text {
-  points = points_added(looks_of(stable), look)
+fn gain(points: Int) -> Text {
   if points == 0 { "-" } else { "+{points}" }
 }
 
@@ -28,13 +27,14 @@ pub fn ask_keep(game: Game) -> Text {
   neighbor = neighbor_name(game)
   var rows: List<List<Text>> = [["", "horse", "", "", "for you", "for {neighbor}"]]
   for at, horse in view.herd {
+    worth = hint(game, horse)
     rows.push([
       "{letter(at)}",
       horse.name,
       horse.look.label(),
       "*".repeat(horse.look.dapples),
-      gain(view.stables[0], horse.look),
-      gain(view.stables[1], horse.look),
+      gain(worth.for_player),
+      gain(worth.for_neighbor),
       change_since_passed(horse, view),
     ])
   }
@@ -50,27 +50,30 @@ pub fn ask_keep(game: Game) -> Text {
 
 pub fn ask_dapple(game: Game, keep: Size) -> Text {
   view = game.view(player)
-  own = view.stables[0] + [view.herd[keep]]
+  kept = view.herd[keep]
   var rows: List<List<Text>> = [["", "horse", "", "for {neighbor_name(game)}"]]
   if comes_back(view.herd) { rows[0].push("if it comes back") }
   for at, horse in view.herd {
     if at == keep { continue }
+    before = hint(game, horse, kept)
+    after = hint(game, Horse { ..horse, look: horse.look.dappled() }, kept)
     var row: List<Text> = [
       "{letter(at)}",
       horse.name,
       "{horse.look.label()} > {horse.look.dapples + 1}",
-      effect_of_dapple(view.stables[1], horse.look),
+      effect_of_dapple(before.for_neighbor, after.for_neighbor),
     ]
-    if comes_back(view.herd) { row.push(effect_of_dapple(own, horse.look)) }
+    if comes_back(view.herd) {
+      row.push(effect_of_dapple(before.for_player, after.for_player))
+    }
+
     rows.push(row)
   }
 
-  "{columns(rows)}\n\nYou're keeping {view.herd[keep].name}. Dapple which horse?"
+  "{columns(rows)}\n\nYou're keeping {kept.name}. Dapple which horse?"
 }
 
-fn effect_of_dapple(stable: [Horse], look: Look) -> Text {
-  before = points_added(looks_of(stable), look)
-  after = points_added(looks_of(stable), look.dappled())
+fn effect_of_dapple(before: Int, after: Int) -> Text {
   if after > before { return "improves to +{after}" }
   if after < before { return "spoils +{before} to +{after}" }
   if after == 0 { "-" } else { "+{after} either way" }

@@ -1,8 +1,14 @@
 import ./deck
-import ./helpers { look, named }
+import ./helpers { look, looks }
 import ./moves { Move }
+import ./scoring { points_added }
 
-fn effect(stable: Str, horse: Str) -> Text { effect_of_dapple(named(stable), look(horse)) }
+fn effect(stable: Str, horse: Str) -> Text {
+  effect_of_dapple(
+    points_added(looks(stable), look(horse)),
+    points_added(looks(stable), look(horse).dappled()),
+  )
+}
 
 test effect {
   "bay 2", "bay 1"        => "improves to +4"
