@@ -23,7 +23,7 @@ fn Referee.deal(edit self) {
   @handed_on.clear()
 }
 
-fn Referee.neighbor(self, seat: Int) -> Int {
+pub fn Referee.neighbor(self, seat: Int) -> Int {
   if @undealt.is_empty() { [3, 0, 1, 2][seat] } else { [1, 2, 3, 0][seat] }
 }
 
