@@ -35,6 +35,9 @@ test "the deck has 80 horses with different names, and 8 are rare" (seed: Int) {
   expect deck.size == 80
   expect Set.of(deck.map(horse => horse.name)).size == 80
   expect deck.count(horse => horse.look.coat.is_rare()) == 8
+  expect Coat.all.map(coat => deck.count(horse => horse.look.coat == coat))
+    == [18, 18, 18, 18, 4, 4]
+  expect deck.all(horse => horse.look.dapples <= 3)
 }
 
 test "the seed decides the order" {

@@ -1,6 +1,6 @@
 import random
 import ./deck
-import ./helpers { best_points }
+import ./helpers { best_points, named }
 import ./moves { allowed_moves }
 import ./referee { Referee }
 
@@ -21,6 +21,21 @@ test "a move in two steps is the same as in one, whatever slips come between" {
 
   expect halting.answer("f") == expected
   expect halting.game == direct.game
+}
+
+test "the rules that are shown give each team the points that it scores" {
+  (title, team) = each(
+    ("pair", "bay 2, bay 2"),
+    ("troika", "bay 2, bay 2, bay 2"),
+    ("four-in-hand", "bay 2, bay 2, bay 2, bay 2"),
+    ("parade", "gray 1, gray 2, gray 3"),
+    ("grand parade", "gray 1, gray 2, gray 3, gray 4"),
+    ("rainbow", "bay 1, black 1, chestnut 1, gray 1"),
+    ("rare", "pearl 0"),
+    ("perfect rare", "gold 3"),
+  )
+  points = "{best_points(named(team))}"
+  expect rules().contains("\n  {title.pad_end(12)}{points.pad_start(4)}  ")
 }
 
 test "the horses that are shown beside the letters are the ones that are kept and dappled" {
