@@ -17,6 +17,9 @@
 4. My score is the best that any legal grouping of my horses could make.
 5. A rival never peeks. It knows only the face-up stables and the herds that it has held itself.
 6. A slip of the keyboard never costs me a turn.
+7. A rival remembers every herd that it has passed this round.
+8. The winner has the best score.
+9. The hints are true: each is what that horse would add to that stable.
 
 ## Other rules
 - All four painters move at once, so no rival sees your choice before it makes its own.

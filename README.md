@@ -41,15 +41,30 @@ she passes to you.
 - **Scoring.** The grouping that's found for a stable uses only its horses, and none twice. Its score
   is the sum of its teams' points, and no legal grouping scores more. That the teams and their points
   match the table above is only tested.
+- **The winners** are exactly the painters whose whole stable scores at least as much as every other.
+  The sentence that names them and their score is only tested.
 - **Turns.** In a turn, each painter's stable gains the horse that it chose and changes in no other
-  way. The rest of its herd goes to another painter unchanged, except for one more dapple on exactly
-  one horse, if any is left. Dealing leaves the stables alone. The direction of passing is only tested.
-- **No peeking.** What a painter is told depends only on the round, the stables, its herd and the
-  herds that it passed itself. The compiler ensures that a rival decides from nothing else. That each
-  rival is handed its own view is only tested.
-- **Fair moves.** A rival's move, and any move that's read from your typing, is an allowed one. A line
-  that isn't read as a move leaves the game as it was. Which lines are read as which moves is only
-  tested.
+  way. The rest of its herd goes to its neighbor unchanged, except for one more dapple on the horse
+  that it chose, if any is left. Dealing leaves the stables alone, and the second round passes the
+  other way. Who sits where, and that the game ends after twenty turns, are only tested.
+- **Dapples.** From the deal to the end, no horse is lost or copied, and none changes its coat. A horse
+  in a stable has the dapples that were printed on it, and one more for each move that dappled it.
+  This tells horses apart by name, and that no two cards share a name is only tested.
+- **No peeking.** What a rival is told depends only on the round, the stables, its herd and the
+  herds that it passed itself. On every turn, the move that's played for it is the one that it chooses
+  from just that, and the compiler ensures that it can consult nothing else.
+- **Memory.** Each herd that a painter passes is added to its memory, as it left it, and nothing else
+  is. A rival is given all of that memory, and a deal clears it. That the rivals make use of it is
+  only tested.
+- **Your moves.** A move that's read from your typing is an allowed one, and it's the one that's
+  played. Any other line leaves the table as it was, and a line that's refused also keeps the horse
+  that you had chosen. The only line that leaves the game early is `quit`. Which lines are read as
+  which moves is only tested, and so is the loop that reads them.
+- **Hints.** The points that are worked out for a horse are what it would add to the best score of
+  your stable, and of the one that you pass to. That each is shown beside the right horse, in the right
+  column and for the right number of dapples, is only tested.
 
-The deck, the rivals' judgment and all that's printed are only tested. Overflow and indexes are
-checked at run time.
+The deck, the rivals' judgment and all that's printed are only tested. Whole games are compared with
+a plain model of the table, turn by turn: what each painter knows, and the hints, stables, memory and
+news on the screen. The proofs cover calls that return. Overflow, indexes and what each function
+requires of its caller are checked at run time.
