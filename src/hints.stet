@@ -1,6 +1,7 @@
 // The numbers that are shown beside each horse in the player's herd.
 import ./game { Game }
 import ./horses { Horse, looks_of }
+import ./moves { Move }
 import ./scoring { points_added }
 import ./standings { player, score }
 
@@ -26,4 +27,35 @@ pub fn hint(game: Game, horse: Horse, kept: Horse? = none) -> Hint {
     for_player: points_added(looks_of(stable), horse.look),
     for_neighbor: points_added(looks_of(view.stables[1]), horse.look),
   }
+}
+
+// The hint for the horse at this position of the player's herd, before any has been chosen.
+pub fn keep_hint(game: Game, at: Size) -> Hint {
+  spec herd = game.painters[player].herd
+  claim result.for_player == hint(game, herd[at]).for_player
+  claim result.for_neighbor == hint(game, as_handed_on(herd, at)).for_neighbor
+
+  held = game.painters[player].herd
+  Hint {
+    for_player: hint(game, held[at]).for_player,
+    for_neighbor: hint(game, as_handed_on(held, at)).for_neighbor,
+  }
+}
+
+// The horse at this position as the neighbor would get it, with no dapple that could be avoided.
+fn as_handed_on(herd: [Horse], at: Size) -> Horse {
+  require herd.size >= 2, at < herd.size
+
+  // The player is never told the worth of a horse that the neighbor can't get.
+  claim any move: Move {
+    move.is_allowed(herd)
+      and move.keep != at
+      and move.hand_on(herd)[if at < move.keep { at } else { at - 1 }] == result
+  }
+
+  claim every move: Move {
+    if move.is_allowed(herd) and move.keep != at and move.dapple != at { result == herd[at] }
+  }
+
+  herd[at]
 }

@@ -1,6 +1,6 @@
 // What the player is shown before each half of a move.
 import ./game { Game, herd_size, rounds, seats }
-import ./hints { hint }
+import ./hints { hint, keep_hint }
 import ./horses { Horse }
 import ./recollection { change_since_passed }
 import ./replies { letter }
@@ -27,7 +27,7 @@ pub fn ask_keep(game: Game) -> Text {
   neighbor = neighbor_name(game)
   var rows: List<List<Text>> = [["", "horse", "", "", "for you", "for {neighbor}"]]
   for at, horse in view.herd {
-    worth = hint(game, horse)
+    worth = keep_hint(game, at)
     rows.push([
       "{letter(at)}",
       horse.name,
