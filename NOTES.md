@@ -19,7 +19,8 @@
 6. A slip of the keyboard never costs me a turn.
 7. A rival remembers every herd that it has passed this round.
 8. The winner has the best score.
-9. The hints are true: each is what that horse would add to that stable.
+9. The hints are true: each is what that horse would add to that stable, in a state in which it
+   could really get there.
 
 ## Other rules
 - All four painters move at once, so no rival sees your choice before it makes its own.

@@ -11,6 +11,8 @@ neighbor or to perfect it for its return. The best stable after two rounds of te
 ## Playing
 Type a horse's letter to keep it, and then the letter of the one to dapple. `c f` does both at once.
 Beside each horse you see what it would add to your stable and to your neighbor's, as they stand now.
+With two horses left, the one that you don't keep has to take your dapple, so its points for your
+neighbor count that dapple.
 
 | Type | To |
 |-|-|
@@ -61,8 +63,10 @@ she passes to you.
   that you had chosen. The only line that leaves the game early is `quit`. Which lines are read as
   which moves is only tested, and so is the loop that reads them.
 - **Hints.** The points that are worked out for a horse are what it would add to the best score of
-  your stable, and of the one that you pass to. That each is shown beside the right horse, in the right
-  column and for the right number of dapples, is only tested.
+  your stable, and of the one that you pass to. When you're choosing what to keep, the neighbor's are
+  for the horse as an allowed move would hand it on, and undappled if it can be. That each is shown
+  beside the right horse and in the right column is only tested, and so is which horses the dapple
+  question compares.
 
 The deck, the rivals' judgment and all that's printed are only tested. Whole games are compared with
 a plain model of the table, turn by turn: what each painter knows, and the hints, stables, memory and

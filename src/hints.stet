@@ -47,15 +47,17 @@ fn as_handed_on(herd: [Horse], at: Size) -> Horse {
   require herd.size >= 2, at < herd.size
 
   // The player is never told the worth of a horse that the neighbor can't get.
-  claim any move: Move {
-    move.is_allowed(herd)
-      and move.keep != at
-      and move.hand_on(herd)[if at < move.keep { at } else { at - 1 }] == result
-  }
+  claim any move: Move { move.is_allowed(herd) and move.hands_on(herd, at, result) }
 
   claim every move: Move {
     if move.is_allowed(herd) and move.keep != at and move.dapple != at { result == herd[at] }
   }
 
+  // With two horses, the one that isn't kept has to take the dapple.
+  if herd.size == 2 { return Move { keep: 1 - at, dapple: at }.hand_on(herd)[0] }
+
+  // Otherwise there's one horse to keep, and another to take the dapple.
+  spec sparing = Move { keep: if at == 0 { 1 } else { 0 }, dapple: if at == 2 { 1 } else { 2 } }
+  prove sparing.is_allowed(herd) and sparing.hands_on(herd, at, herd[at])
   herd[at]
 }

@@ -31,15 +31,20 @@ pub fn Move.painted_names(self, herd: [Horse]) -> List<Text> {
 
 pub spec fn total_dapples(horses: [Horse]) -> Int { horses.sum(horse => horse.look.dapples) }
 
-// Every horse but the kept one is in `rest` as it was, except that the chosen one has one more
-// dapple.
+// The horse at this position isn't kept, and goes to the neighbor as `after`: as it was, or with
+// one more dapple if it's the chosen one.
+pub spec fn Move.hands_on(self, herd: [Horse], at: Int, after: Horse) -> Bool {
+  before = herd[at]
+  at != @keep
+    and after.name == before.name
+    and after.look.coat == before.look.coat
+    and after.look.dapples == before.look.dapples + (if @dapple == at { 1 } else { 0 })
+}
+
+// Every horse but the kept one is handed on in `rest`, in the same order.
 pub spec fn Move.leaves(self, herd: [Horse], rest: [Horse]) -> Bool {
   rest.size == herd.size - 1 and every at, after in rest {
-    was_at = if at < @keep { at } else { at + 1 }
-    before = herd[was_at]
-    after.name == before.name
-      and after.look.coat == before.look.coat
-      and after.look.dapples == before.look.dapples + (if @dapple == was_at { 1 } else { 0 })
+    @hands_on(herd, if at < @keep { at } else { at + 1 }, after)
   }
 }
 

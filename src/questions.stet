@@ -41,6 +41,9 @@ pub fn ask_keep(game: Game) -> Text {
 
   fate = if comes_back(view.herd) {
     "This herd goes to {neighbor}, and {view.herd.size - seats} of it will come back to you."
+  } else if view.herd.size == 2 {
+    "The horse that you don't keep gets your dapple, and goes to {neighbor}.\n"
+      + "The points for {neighbor} count that dapple."
   } else {
     "This herd goes to {neighbor}, and won't come back."
   }

@@ -13,6 +13,10 @@ fn letter(at: Int) -> Text { "abcdefghij"[at..at + 1] }
 
 fn label(look: Look) -> Text { "{look.coat.name} {look.dapples}" }
 
+fn dappled(horse: Horse) -> Horse {
+  Horse { ..horse, look: Look { ..horse.look, dapples: horse.look.dapples + 1 } }
+}
+
 fn added(stable: [Horse], horse: Horse) -> Int {
   best_points(stable + [horse]) - best_points(stable)
 }
@@ -49,8 +53,8 @@ fn keep_screen(referee: Referee) -> Text {
   var text = "horse for you for {painters[neighbor]}"
   for at, horse in herd {
     text += "\n{letter(at)} {horse.name} {label(horse.look)} {"*".repeat(horse.look.dapples)}"
-    for seat in [0, neighbor] {
-      points = added(referee.stables[seat], horse)
+    handed_on = if herd.size == 2 { dappled(horse) } else { horse }
+    for points in [added(referee.stables[0], horse), added(referee.stables[neighbor], handed_on)] {
       text += if points == 0 { " -" } else { " +{points}" }
     }
 
@@ -62,19 +66,20 @@ fn keep_screen(referee: Referee) -> Text {
     }
   }
 
-  fate = if herd.size > 4 {
-    "{herd.size - 4} of it will come back to you"
-  } else {
-    "won't come back"
+  name = painters[neighbor]
+  fate = match herd.size {
+    2 => "The horse that you don't keep gets your dapple, and goes to {name}.\n"
+      + "The points for {name} count that dapple."
+    3 | 4 => "This herd goes to {name}, and won't come back."
+    else => "This herd goes to {name}, and {herd.size - 4} of it will come back to you."
   }
 
-  squeezed("{text}\nThis herd goes to {painters[neighbor]}, and {fate}.\nKeep which horse?")
+  squeezed("{text}\n{fate}\nKeep which horse?")
 }
 
 fn effect(stable: [Horse], horse: Horse) -> Text {
   before = added(stable, horse)
-  after =
-    added(stable, Horse { ..horse, look: Look { ..horse.look, dapples: horse.look.dapples + 1 } })
+  after = added(stable, dappled(horse))
   match (after - before).sign() {
     1 => "improves to +{after}"
     -1 => "spoils +{before} to +{after}"
