@@ -48,7 +48,8 @@ she passes to you.
 - **Turns.** In a turn, each painter's stable gains the horse that it chose and changes in no other
   way. The rest of its herd goes to its neighbor unchanged, except for one more dapple on the horse
   that it chose, if any is left. Dealing leaves the stables alone, and the second round passes the
-  other way. Who sits where, and that the game ends after twenty turns, are only tested.
+  other way. The game is over exactly when everyone has kept twenty horses. Who sits where is only
+  tested.
 - **Dapples.** From the deal to the end, no horse is lost or copied, and none changes its coat. A horse
   in a stable has the dapples that were printed on it, and one more for each move that dappled it.
   This tells horses apart by name, and that no two cards share a name is only tested.

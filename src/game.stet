@@ -87,7 +87,11 @@ pub fn Game.new(deck: [Horse]) -> Game {
 
 pub fn Game.is_round_over(self) -> Bool { @painters.all(painter => painter.herd.is_empty()) }
 
-pub fn Game.is_over(self) -> Bool { @is_round_over() and @deck.is_empty() }
+pub fn Game.is_over(self) -> Bool {
+  claim result == every painter in @painters { painter.stable.size == 20 }
+
+  @is_round_over() and @deck.is_empty()
+}
 
 // Starts the next round.
 pub fn Game.deal(edit self) {

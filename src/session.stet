@@ -27,11 +27,17 @@ pub type Session {
 
 pub fn Session.new(deck: [Horse]) -> Session {
   claim result.game.printed == deck, result.game.painters.all(painter => painter.painted.is_empty())
+  claim result.keeping is none, not result.is_finished()
 
   Session { game: Game.new(deck) }
 }
 
-pub fn Session.is_finished(self) -> Bool { @has_quit or @game.is_over() }
+pub fn Session.is_finished(self) -> Bool {
+  // Nobody is sent away with turns still to play, unless they asked to leave.
+  claim result == (@has_quit or @game.painters[player].stable.size == 20)
+
+  @has_quit or @game.is_over()
+}
 
 pub fn Session.opening(self) -> Text { "{rules()}\n{turn_heading(@game)}\n{@question()}" }
 
