@@ -11,12 +11,23 @@ pub fn Move.is_allowed(self, herd: [Horse]) -> Bool {
 }
 
 pub fn allowed_moves(herd: [Horse]) -> List<Move> {
-  claim result.all(move => move.is_allowed(herd))
+  claim every move: Move { result.has(move) == move.is_allowed(herd) }
 
   if herd.size == 1 { return [Move { keep: 0, dapple: none }] }
   var moves = List<Move>()
   for keep in 0..herd.size {
+    invariant every move: Move {
+      moves.has(move) == (move.is_allowed(herd) and move.keep < keep)
+    }
+
     for dapple in 0..herd.size {
+      invariant every move: Move {
+        moves.has(move)
+          == (move.is_allowed(herd)
+            and (move.keep < keep
+              or (move.keep == keep and move.dapple is some(at) and at < dapple)))
+      }
+
       if dapple != keep { moves.push(Move { keep, dapple }) }
     }
   }
