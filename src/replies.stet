@@ -22,6 +22,8 @@ pub fn letter(at: Size) -> Char { Char(u8(Int('a') + at)) }
 
 // `keeping` is the horse that the player has already chosen this turn, if any.
 pub fn parse(line: [u8], herd: [Horse], keeping: Size?) -> Reply {
+  proved require if keeping is some(keep) { keep < herd.size }
+
   claim if result is :play(move) { move.is_allowed(herd) }
   claim if result is :keep(at) { at < herd.size }
 
@@ -42,7 +44,7 @@ pub fn parse(line: [u8], herd: [Horse], keeping: Size?) -> Reply {
   first = position(letters[0][0], herd) else return :mistake(:no_such_horse)
   last = position(letters[letters.size - 1][0], herd) else return :mistake(:no_such_horse)
   if letters.size == 2 { return whole_move(first, last) }
-  if keeping is some(keep) and keep < herd.size { return whole_move(keep, last) }
+  if keeping is some(keep) { return whole_move(keep, last) }
 
   // With two horses, the dapple has only one place to go.
   if herd.size == 2 { whole_move(first, 1 - first) } else { :keep(first) }

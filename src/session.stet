@@ -22,6 +22,9 @@ pub type Session {
   // Until the game is over, the player has a choice to make.
   claim @game.is_over() or @game.painters[player].herd.size >= 2
 
+  // A horse that's been chosen is in the herd that the player holds now.
+  claim if @keeping is some(keep) { keep < @game.painters[player].herd.size }
+
   // It's the same game from the deal to the final scores.
   claim every method { @game.printed == (old @game).printed }
 
