@@ -1,4 +1,4 @@
-// Shorthand for the tests.
+// Shorthand and models that the tests share.
 import ./horses { Coat, Horse, Look }
 import ./scoring { best_grouping }
 
@@ -23,3 +23,23 @@ pub fn named(text: Str, prefix: Str = "Horse") -> List<Horse> {
 }
 
 pub fn best_points(stable: [Horse]) -> Int { best_grouping(stable.map(horse => horse.look)).points }
+
+// What these horses score as one team, by the README's words. It's 0 if they aren't a team.
+pub fn model_team_points(team: [Look]) -> Int {
+  if team.size > 4 { return 0 }
+  if team.size == 1 {
+    return match team[0].coat {
+      :pearl => if team[0].dapples == 1 { 6 } else { 2 }
+      :gold => if team[0].dapples == 3 { 6 } else { 2 }
+      else => 0
+    }
+  }
+
+  coats = Set.of(team.map(horse => horse.coat))
+  dapples = team.map(horse => horse.dapples).sorted()
+  same_dapples = dapples.first() == dapples.last()
+  counts_up = every at in 1..dapples.size { dapples[at] == dapples[at - 1] + 1 }
+  if coats.size == 1 and same_dapples { return [4, 9, 15][team.size - 2] }
+  if coats.size == 1 and counts_up { return [0, 7, 12][team.size - 2] }
+  if same_dapples and coats == Set.of([Coat.bay, :black, :chestnut, :gray]) { 10 } else { 0 }
+}

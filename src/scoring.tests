@@ -1,5 +1,5 @@
 import random
-import ./helpers { look, looks }
+import ./helpers { look, looks, model_team_points }
 import ./horses { Coat }
 
 fn score(stable: Str) -> Int { best_grouping(looks(stable)).points }
@@ -29,26 +29,6 @@ test "a horse that two teams want scores in only one" {
 test "the richest team is passed over when smaller ones make more" {
   expect score("bay 0, bay 1, bay 2, bay 3, bay 4, bay 5") == 14
   expect score("bay 1, bay 1, black 1, black 1, gray 1, gray 1, chestnut 1") == 12
-}
-
-// What these horses score as one team, by the README's words. It's 0 if they aren't a team.
-fn model_team_points(team: [Look]) -> Int {
-  if team.size > 4 { return 0 }
-  if team.size == 1 {
-    return match team[0].coat {
-      :pearl => if team[0].dapples == 1 { 6 } else { 2 }
-      :gold => if team[0].dapples == 3 { 6 } else { 2 }
-      else => 0
-    }
-  }
-
-  coats = Set.of(team.map(horse => horse.coat))
-  dapples = team.map(horse => horse.dapples).sorted()
-  same_dapples = dapples.first() == dapples.last()
-  counts_up = every at in 1..dapples.size { dapples[at] == dapples[at - 1] + 1 }
-  if coats.size == 1 and same_dapples { return [4, 9, 15][team.size - 2] }
-  if coats.size == 1 and counts_up { return [0, 7, 12][team.size - 2] }
-  if same_dapples and coats == Set.of([Coat.bay, :black, :chestnut, :gray]) { 10 } else { 0 }
 }
 
 // Tries every way to split the horses into groups.

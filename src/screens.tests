@@ -1,11 +1,12 @@
 // Plays whole games, and compares what's printed with what the referee knows.
 import random
 import ./deck
-import ./helpers { best_points }
+import ./helpers { best_points, looks, model_team_points }
 import ./horses { Coat, Horse, Look }
 import ./moves { Move, allowed_moves }
 import ./referee { Referee }
 import ./session { Session }
+import ./standings { team_sheets, verdict }
 
 const painters: List<Text> = ["You", "Mabel", "Otto", "Wren"]
 
@@ -117,6 +118,75 @@ fn memory_screen(referee: Referee) -> Text {
   if lines.is_empty() { "No herd that you've passed is on its way back." } else { lines.join("\n") }
 }
 
+fn heading(referee: Referee) -> Text {
+  kept = referee.stables[0].size
+  "=== Round {kept / 10 + 1} of 2, turn {kept % 10 + 1} of 10 ==="
+}
+
+table title_of(points: Int) -> Str {
+  2    => "rare"
+  4    => "pair"
+  6    => "perfect rare"
+  7    => "parade"
+  9    => "troika"
+  10   => "rainbow"
+  12   => "grand parade"
+  15   => "four-in-hand"
+  else => "no team"
+}
+
+// Several groupings may be best, so this checks the one that's shown.
+fn expect_true_sheet(sheet: Str, name: Str, stable: [Horse]) {
+  lines = sheet.replace(",\n", ",").lines().map(line => copy line)
+  expect lines[0] == "{name}: {best_points(stable)} points"
+  var shown = List<Look>(), total = 0
+  for line in lines[1..] {
+    points = line[..4].trim().to_int() else panic("a line begins with its points")
+    members = looks(line[20..])
+    expect line[4..20].trim() == title_of(points)
+    expect points == 0 or points == model_team_points(members)
+    shown.extend(members)
+    total += points
+  }
+
+  expect total == best_points(stable)
+  expect shown.map(look => label(look)).sorted() == stable.map(horse => label(horse.look)).sorted()
+}
+
+// The session's team sheets, once they've been checked against the referee's stables.
+fn checked_sheets(session: Session, referee: Referee) -> Text {
+  text = team_sheets(session.game)
+  sheets = text.split_text("\n\n").list()
+  expect sheets.size == 4
+  for seat, sheet in sheets {
+    expect_true_sheet(sheet, painters[seat], referee.stables[seat])
+  }
+
+  squeezed(text)
+}
+
+// All that follows the news of a move.
+fn after_news(session: Session, referee: Referee) -> Text {
+  sheets = checked_sheets(session, referee)
+  next_turn = "{heading(referee)}\n{grid(referee)}\n{keep_screen(referee)}"
+  match referee.stables[0].size {
+    10 => "=== After round 1 ===\n{sheets}\n"
+      + "Fresh herds are dealt, and they go around the other way.\n{next_turn}"
+    20 => "=== Final scores ===\n{sheets}\n{verdict(session.game)}"
+    else => next_turn
+  }
+}
+
+// Each of these commands shows what it's asked for, and then repeats the question.
+fn expect_commands(edit session: Session, referee: Referee, rules: Str, question: Str) {
+  sheets = checked_sheets(session, referee)
+  expect squeezed(session.answer("teams")) == "{sheets}\n{question}"
+  expect squeezed(session.answer("memory")) == "{memory_screen(referee)}\n{question}"
+  expect squeezed(session.answer("rules")) == "{rules}\n{question}"
+}
+
+const rules_file: [u8] = embed "rules.txt"
+
 // The line that announces the horse at this position of a stable.
 fn news(referee: Referee, seat: Int, at: Int, painted: [Text]) -> Text {
   horse = referee.stables[seat][at]
@@ -127,18 +197,22 @@ fn news(referee: Referee, seat: Int, at: Int, painted: [Text]) -> Text {
   "{who} {horse.name} ({label(horse.look)}){gain}.{remark}"
 }
 
-test "all game long, the hints, the stables, the memory and the news are true" {
+test "all game long, every screen is true" {
   set_time_limit(120s)
   seed = each(1..=3)
   cards = deck.shuffled(seed)
   var session = Session(cards), referee = Referee(cards), rng = random.new(seed)
   var painted = List<Text>()
-  expect squeezed(session.opening()).ends_with("\n{keep_screen(referee)}")
+  rules = squeezed(rules_file.utf8_lossy())
+  expect squeezed(session.opening()) == "{rules}\n{heading(referee)}\n{keep_screen(referee)}"
   while rng.choice(allowed_moves(referee.herds[0])) is some(move) {
     Move { keep, dapple: some(dapple) } = move else panic("the last horse is never asked about")
-    expect squeezed(session.answer("memory")) == "{memory_screen(referee)}\n{keep_screen(referee)}"
+    expect_commands(edit session, referee, rules, keep_screen(referee))
     if referee.herds[0].size > 2 {
       expect squeezed(session.answer(letter(keep))) == dapple_screen(referee, keep)
+      expect squeezed(session.answer("back")) == keep_screen(referee)
+      _ = session.answer(letter(keep))
+      expect_commands(edit session, referee, rules, dapple_screen(referee, keep))
     }
 
     target = referee.herds[0][dapple]
@@ -157,9 +231,6 @@ test "all game long, the hints, the stables, the memory and the news are true" {
       1,
       "You dapple {target.name} (now {target.look.coat.name} {target.look.dapples + 1}).",
     )
-    expect text.starts_with("{lines.join("\n")}\n===")
-    if not session.is_finished() {
-      expect text.ends_with("===\n{grid(referee)}\n{keep_screen(referee)}")
-    }
+    expect text == "{lines.join("\n")}\n{after_news(session, referee)}"
   }
 }
