@@ -31,3 +31,12 @@ test "a herd that has already come back isn't expected again" {
   var forecast = Forecast(view)
   expect forecast.expected_back(view).is_empty()
 }
+
+test "a remembered herd only loses horses to the painters who have yet to pick from it" {
+  herd = named("bay 0, gray 0, black 0, chestnut 2", "Passed")
+  (turns_since, expected) =
+    each((0, "chestnut 2"), (1, "bay 0, chestnut 2"), (2, "bay 0, gray 0, chestnut 2"))
+  view = View { ..collectors(), passed: [herd] + List.filled(turns_since, List<Horse>()) }
+  var forecast = Forecast(view)
+  expect forecast.expected_back(view) == looks(expected)
+}

@@ -33,3 +33,13 @@ test "a rival starts the team that a remembered horse would finish" {
   expect each(Rival.all).choose(view).keep == 1
   expect each(Rival.all).choose(View { ..view, passed: [remembered] }).keep == 0
 }
+
+test "given the choice, Mabel spoils her neighbor's horse and Wren perfects one for herself" {
+  view = view_of(
+    "black 7, gray 1, bay 4, pearl 0, gold 0, gray 9",
+    "black 7, black 7, black 7, bay 5, bay 5, bay 5",
+    "bay 1, black 1, chestnut 1",
+  )
+  expect Rival.mabel.choose(view) == Move { keep: 0, dapple: 1 }
+  expect Rival.wren.choose(view) == Move { keep: 0, dapple: 2 }
+}

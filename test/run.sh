@@ -16,6 +16,10 @@ seed=$(sed -n '1s/.*(seed \(.*\))/\1/p' first)
 "$PROGRAM" --seed "$seed" < moves > second
 cmp first second
 
+# Without a seed, the deal changes.
+for _ in 1 2 3 4; do "$PROGRAM" < /dev/null | cksum; done | sort -u > deals
+test "$(wc -l < deals)" -gt 1
+
 # A 10 MB line and one that isn't text are only mistakes.
 { head -c 10000000 /dev/zero | tr '\0' a; printf '\n\377\376\n'; cat moves; } > noisy
 "$PROGRAM" --seed "$seed" < noisy > third
