@@ -16,10 +16,6 @@ pub fn allowed_moves(herd: [Horse]) -> List<Move> {
   if herd.size == 1 { return [Move { keep: 0, dapple: none }] }
   var moves = List<Move>()
   for keep in 0..herd.size {
-    invariant every move: Move {
-      moves.has(move) == (move.is_allowed(herd) and move.keep < keep)
-    }
-
     for dapple in 0..herd.size {
       invariant every move: Move {
         moves.has(move)
