@@ -70,6 +70,6 @@ she passes to you.
   question compares.
 
 The deck, the rivals' judgment and all that's printed are only tested. Whole games are compared with
-a plain model of the table, turn by turn: what each painter knows, and the hints, stables, memory and
-news on the screen. The proofs cover calls that return. Overflow, indexes and what each function
-requires of its caller are checked at run time.
+a plain model of the table, turn by turn: what each painter knows, and the hints, stables, teams,
+memory and news on the screen. The proofs cover calls that return. Overflow, indexes and what
+each function requires of its caller are checked at run time.
