@@ -125,3 +125,17 @@ fn keep_then_pass(edit session: Session, horse: Horse) {
   _ = session.answer("{replies.letter(keep)} {replies.letter((keep + 1) % 10)}")
   _ = session.answer("a b")
 }
+
+test "b, meant as back, doesn't play a move" {
+  var session = Session(deck.shuffled(7))
+  _ = session.answer("c")
+  _ = session.answer("b")
+  expect session.game.painters[player].stable.is_empty()
+}
+
+test "with two horses left, one letter doesn't play a move" {
+  var session = Session(deck.shuffled(7))
+  for _ in 0..8 { _ = session.answer("a b") }
+  _ = session.answer("b")
+  expect session.game.painters[player].stable.size == 8
+}
