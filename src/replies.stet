@@ -20,6 +20,16 @@ pub type Reply =
 // Horses are chosen by letter, since every number on the screen is dapples or points.
 pub fn letter(at: Size) -> Char { Char(u8(Int('a') + at)) }
 
+// The line has two words, which are the letters of this move.
+pub spec fn gives_both_letters(line: [u8], move: Move) -> Bool {
+  words = line.utf8_lossy().trim().lower_ascii().replace(",", " ").words().list()
+  words.size == 2
+    and words.all(word => word.size == 1)
+    and Int(words[0][0]) == Int('a') + move.keep
+    and move.dapple is some(at)
+    and Int(words[1][0]) == Int('a') + at
+}
+
 // `keeping` is the horse that the player has already chosen this turn, if any.
 pub fn parse(line: [u8], herd: [Horse], keeping: Size?) -> Reply {
   proved require if keeping is some(keep) { keep < herd.size }

@@ -73,6 +73,11 @@ pub fn Session.answer(edit self, line: [u8]) -> Text {
     @game == old @game
   }
 
+  // A slip never costs a turn.
+  claim if reply is :play(move) {
+    replies.gives_both_letters(line, move) or line.trim().is_empty()
+  }
+
   // Each rival plays what it chooses from its own view, with nothing added and nothing left out.
   claim every seat in 0..seats {
     if reply is :play(_) and rival_at(seat) is some(rival) {
