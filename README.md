@@ -9,7 +9,8 @@ neighbor or to perfect it for its return. The best stable after two rounds of te
     tmp/main --seed 7    # the deal that showed this seed
 
 ## Playing
-Type a horse's letter to keep it, and then the letter of the one to dapple. `c f` does both at once.
+Type a horse's letter to keep it, and then the letter of the one to dapple. The move is shown, and
+Enter plays it. `c f` gives both letters, and is played at once.
 Beside each horse you see what it would add to your stable and to your neighbor's, as they stand now.
 With two horses left, the one that you don't keep has to take your dapple, so its points for your
 neighbor count that dapple.

@@ -5,7 +5,8 @@ fn with_tool(scene: fn()) { scenarios.run(main, autostart: false, scene) }
 
 test "the game can be left by quitting or by ending the input" with scenarios {
   with_tool(() => {
-    result = run_command("--seed 1", input: each("quit\na b\n", "", "a\n"))
+    result =
+      run_command("--seed 1", input: each("quit\na b\n", "", "a\n", "a\nb\n", "a\nb\nquit\n\n"))
     expect result.exit_code == 0 and result.stderr == ""
     expect result.stdout.ends_with("{farewell}\n")
     expect not result.stdout.contains("turn 2")
@@ -15,9 +16,9 @@ test "the game can be left by quitting or by ending the input" with scenarios {
 test "hitting q for a doesn't end the game" with scenarios {
   with_tool(() => {
     advice = "To leave the game, type quit in full.\n"
-    slipped = run_command("--seed 1", input: "q\na\nq\nb\n").stdout
-    expect slipped.count(advice) == 2
-    expect slipped.replace(advice, "") == run_command("--seed 1", input: "a\nb\n").stdout
+    slipped = run_command("--seed 1", input: "q\na\nq\nb\nq\n\n").stdout
+    expect slipped.count(advice) == 3
+    expect slipped.replace(advice, "") == run_command("--seed 1", input: "a\nb\n\n").stdout
   })
 }
 
@@ -27,6 +28,8 @@ test "each question is printed before its answer is read" with scenarios {
     expect becomes_true(1s, () => process.terminal_output().contains("Keep which horse?"))
     process.type_text("a\n")
     expect becomes_true(1s, () => process.terminal_output().contains("Dapple which horse?"))
+    process.type_text("b\n")
+    expect becomes_true(1s, () => process.terminal_output().contains("Press Enter to pass"))
     process.type_text("quit\n")
     expect process.wait_for_exit(1s) == 0
   })

@@ -1,9 +1,10 @@
-// What the player is shown before each half of a move.
+// What the player is shown before each step of a move.
 import ./game { Game, herd_size, rounds, seats }
 import ./hints { hint, keep_hint }
 import ./horses { Horse }
+import ./moves { Move }
 import ./recollection { change_since_passed }
-import ./replies { letter }
+import ./replies { Mistake, letter }
 import ./standings { columns, painter_name, player, stables_grid }
 
 pub fn turn_heading(game: Game) -> Text {
@@ -74,6 +75,15 @@ pub fn ask_dapple(game: Game, keep: Size) -> Text {
   }
 
   "{columns(rows)}\n\nYou're keeping {kept.name}. Dapple which horse?"
+}
+
+pub fn ask_to_confirm(game: Game, move: Move) -> Text {
+  herd = game.painters[player].herd
+  kept = herd[move.keep]
+  painted = herd[move.dapple else panic("the last horse is never asked about")]
+  "You're keeping {kept.name} ({kept.look.label()}), "
+    + "and dappling {painted.name} (to {painted.look.dappled().label()}).\n"
+    + Mistake.not_confirmed.advice
 }
 
 fn effect_of_dapple(before: Int, after: Int) -> Text {

@@ -1,6 +1,5 @@
 import ./deck
 import ./helpers { look, looks }
-import ./moves { Move }
 import ./scoring { points_added }
 
 fn effect(stable: Str, horse: Str) -> Text {

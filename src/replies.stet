@@ -9,13 +9,24 @@ pub table Mistake | advice: Str {
   no_such_horse   | "No horse in this herd has that letter."
   same_horse      | "The dapple has to go on a horse that you pass, and not on the one you keep."
   short_quit      | "To leave the game, type quit in full."
+  not_confirmed   | "Press Enter to pass the herd, or type back."
 }
 
-pub type Reply =
-  | play(Move)
-  | keep(Size)  // Half a move, which still needs its dapple.
-  | command(Command)
-  | mistake(Mistake)
+// What the player has chosen this turn, and not yet played.
+pub type Choice =
+  | nothing
+  | keeping(Size)  // Half a move, which still needs its dapple.
+  | waiting(Move)  // A whole move, which still needs Enter.
+
+pub spec fn Choice.is_allowed(self, herd: [Horse]) -> Bool {
+  match self {
+    :nothing => true
+    :keeping(keep) => keep < herd.size
+    :waiting(move) => move.is_allowed(herd)
+  }
+}
+
+pub type Reply = play(Move) | choose(Choice) | command(Command) | mistake(Mistake)
 
 // Horses are chosen by letter, since every number on the screen is dapples or points.
 pub fn letter(at: Size) -> Char { Char(u8(Int('a') + at)) }
@@ -30,12 +41,11 @@ pub spec fn gives_both_letters(line: [u8], move: Move) -> Bool {
     and Int(words[1][0]) == Int('a') + at
 }
 
-// `keeping` is the horse that the player has already chosen this turn, if any.
-pub fn parse(line: [u8], herd: [Horse], keeping: Size?) -> Reply {
-  proved require if keeping is some(keep) { keep < herd.size }
+pub fn parse(line: [u8], herd: [Horse], chosen: Choice) -> Reply {
+  proved require chosen.is_allowed(herd)
 
   claim if result is :play(move) { move.is_allowed(herd) }
-  claim if result is :keep(at) { at < herd.size }
+  claim if result is :choose(choice) { choice.is_allowed(herd) }
 
   // Nothing is saved, so it takes the whole word to end the game.
   claim (result == :command(:quit)) == (line.utf8_lossy().trim().lower_ascii() == "quit")
@@ -47,17 +57,29 @@ pub fn parse(line: [u8], herd: [Horse], keeping: Size?) -> Reply {
   // Letters have to stand apart, or a finger that hit two keys would make a whole move.
   spaced = typed.replace(",", " ")
   letters = spaced.words().list()
-  if not (1 <= letters.size <= 2 and letters.all(word => word.size == 1 and word[0].is_letter())) {
-    return :mistake(:not_understood)
+  are_letters = letters.all(word => word.size == 1 and word[0].is_letter())
+  if chosen is :waiting(move) {
+    if line.trim().is_empty() { return :play(move) }
+    if not (are_letters and letters.size == 2) { return :mistake(:not_confirmed) }
   }
 
+  if not (are_letters and 1 <= letters.size <= 2) { return :mistake(:not_understood) }
   first = position(letters[0][0], herd) else return :mistake(:no_such_horse)
   last = position(letters[letters.size - 1][0], herd) else return :mistake(:no_such_horse)
-  if letters.size == 2 { return whole_move(first, last) }
-  if keeping is some(keep) { return whole_move(keep, last) }
+  move = if letters.size == 2 {
+    Move { keep: first, dapple: last }
+  } else if chosen is :keeping(keep) {
+    Move { keep, dapple: last }
+  } else if herd.size == 2 {
+    Move { keep: first, dapple: 1 - first }  // The dapple has only one place to go.
+  } else {
+    return :choose(:keeping(first))
+  }
 
-  // With two horses, the dapple has only one place to go.
-  if herd.size == 2 { whole_move(first, 1 - first) } else { :keep(first) }
+  if move.dapple == move.keep { return :mistake(:same_horse) }
+
+  // One letter may be a slip, such as b for back.
+  if letters.size == 2 { :play(move) } else { :choose(:waiting(move)) }
 }
 
 fn command_named(word: Str) -> Command? {
@@ -72,8 +94,4 @@ fn command_named(word: Str) -> Command? {
 fn position(typed: u8, herd: [Horse]) -> Size? {
   at = Int(typed) - Int('a')
   if 0 <= at < herd.size { at } else { none }
-}
-
-fn whole_move(keep: Size, dapple: Size) -> Reply {
-  if keep == dapple { :mistake(:same_horse) } else { :play(Move { keep, dapple }) }
 }

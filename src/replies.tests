@@ -1,60 +1,87 @@
 import ./game { herd_size }
 import ./helpers { named }
 
-fn reply(line: Str, keeping: Size?) -> Reply {
-  parse(line.bytes, named("bay 0, bay 1, bay 2"), keeping)
+fn reply(line: Str, chosen: Choice) -> Reply {
+  parse(line.bytes, named("bay 0, bay 1, bay 2"), chosen)
 }
 
 test reply {
-  "a c", none    => :play(Move { keep: 0, dapple: 2 })
-  "C A", none    => :play(Move { keep: 2, dapple: 0 })
-  " b, a ", none => :play(Move { keep: 1, dapple: 0 })
-  "b", none      => :keep(1)
-  "c", 1         => :play(Move { keep: 1, dapple: 2 })
-  "a c", 1       => :play(Move { keep: 0, dapple: 2 })
-  "b", 1         => :mistake(:same_horse)
-  "a a", none    => :mistake(:same_horse)
-  "d", none      => :mistake(:no_such_horse)
-  "a d", none    => :mistake(:no_such_horse)
-  "", none       => :mistake(:not_understood)
-  "1 2", none    => :mistake(:not_understood)
-  "a b c", none  => :mistake(:not_understood)
-  "é", none      => :mistake(:not_understood)
-  "Help", none   => :command(:rules)
-  "back", 1      => :command(:back)
-  "ca", none     => :mistake(:not_understood)
-  "t", none      => :command(:teams)
-  "m", none      => :command(:memory)
-  "q", none      => :mistake(:short_quit)
-  "Q", 1         => :mistake(:short_quit)
-  "q b", none    => :mistake(:no_such_horse)
-  " Quit ", 1    => :command(:quit)
+  "a c", :nothing       => :play(Move { keep: 0, dapple: 2 })
+  "C A", :nothing       => :play(Move { keep: 2, dapple: 0 })
+  " b, a ", :nothing    => :play(Move { keep: 1, dapple: 0 })
+  "b", :nothing         => :choose(:keeping(1))
+  "c", :keeping(1)      => :choose(:waiting(Move { keep: 1, dapple: 2 }))
+  "a c", :keeping(1)    => :play(Move { keep: 0, dapple: 2 })
+  "b", :keeping(1)      => :mistake(:same_horse)
+  "a a", :nothing       => :mistake(:same_horse)
+  "d", :nothing         => :mistake(:no_such_horse)
+  "a d", :nothing       => :mistake(:no_such_horse)
+  "", :nothing          => :mistake(:not_understood)
+  "", :keeping(1)       => :mistake(:not_understood)
+  "1 2", :nothing       => :mistake(:not_understood)
+  "a b c", :nothing     => :mistake(:not_understood)
+  "é", :nothing         => :mistake(:not_understood)
+  "Help", :nothing      => :command(:rules)
+  "back", :keeping(1)   => :command(:back)
+  "ca", :nothing        => :mistake(:not_understood)
+  "t", :nothing         => :command(:teams)
+  "m", :nothing         => :command(:memory)
+  "q", :nothing         => :mistake(:short_quit)
+  "Q", :keeping(1)      => :mistake(:short_quit)
+  "q b", :nothing       => :mistake(:no_such_horse)
+  " Quit ", :keeping(1) => :command(:quit)
 }
 
-test "with two horses, one letter is a whole move" {
-  expect parse("b", named("bay 0, bay 1"), none) == :play(Move { keep: 1, dapple: 0 })
+fn reply_while_waiting(line: Str) -> Reply { reply(line, :waiting(Move { keep: 1, dapple: 2 })) }
+
+test reply_while_waiting {
+  ""      => :play(Move { keep: 1, dapple: 2 })
+  " \t "  => :play(Move { keep: 1, dapple: 2 })
+  "C,a"   => :play(Move { keep: 2, dapple: 0 })
+  "a a"   => :mistake(:same_horse)
+  "a d"   => :mistake(:no_such_horse)
+  "back"  => :command(:back)
+  "t"     => :command(:teams)
+  "m"     => :command(:memory)
+  "?"     => :command(:rules)
+  "quit"  => :command(:quit)
+  "q"     => :mistake(:short_quit)
+  "a"     => :mistake(:not_confirmed)
+  "b"     => :mistake(:not_confirmed)
+  "z"     => :mistake(:not_confirmed)
+  ","     => :mistake(:not_confirmed)
+  "ca"    => :mistake(:not_confirmed)
+  "1 2"   => :mistake(:not_confirmed)
+  "a b c" => :mistake(:not_confirmed)
+  "yes"   => :mistake(:not_confirmed)
+}
+
+test "with two horses, one letter chooses a whole move, which waits" {
+  expect parse("b", named("bay 0, bay 1"), :nothing)
+    == :choose(:waiting(Move { keep: 1, dapple: 0 }))
 }
 
 test "each horse of a full herd is chosen by the letter that's shown for it" {
   herd = List.filled(herd_size, named("bay 0")[0])
   at = each(0..herd_size)
-  expect parse("{letter(at)}", herd, none) == :keep(at)
+  expect parse("{letter(at)}", herd, :nothing) == :choose(:keeping(at))
 }
 
-test "no one or two keys end the game, or make a move unless one of them is a horse's letter" {
+test "no one or two keys end the game or play a move, but for blanks while one is waiting" {
   herd = List.filled(each(2, 3, herd_size), named("bay 0")[0])
-  keeping = Size.of(each(-1, 0))
+  chosen = each(Choice.nothing, :keeping(0), :waiting(Move { keep: 0, dapple: 1 }))
   for first in ' '..='~' {
     for second in ' '..='~' {
       line = "{first}{second}"
-      match parse(line, herd, keeping) {
+      match parse(line, herd, chosen) {
         :command(command) => expect command != :quit
-        :play(move) => {
-          chosen = if keeping is none { move.keep } else { move.dapple else panic("no dapple") }
-          expect line.replace(",", "").trim().lower_ascii() == "{letter(chosen)}"
-          expect keeping is not none or herd.size == 2
+        :play(move) => expect line == "  " and chosen == :waiting(move)
+        :choose(:waiting(move)) => {
+          at = if chosen is :nothing { move.keep } else { move.dapple else panic("no dapple") }
+          expect line.replace(",", "").trim().lower_ascii() == "{letter(at)}"
+          expect chosen is :keeping(_) or (chosen is :nothing and herd.size == 2)
         }
-        :keep(_) | :mistake(_) => {}
+        :choose(_) | :mistake(_) => {}
       }
     }
   }

@@ -104,6 +104,13 @@ fn dapple_screen(referee: Referee, keep: Int) -> Text {
   "{text}\nYou're keeping {herd[keep].name}. Dapple which horse?"
 }
 
+const press_enter = "Press Enter to pass the herd, or type back."
+
+fn waiting_screen(kept: Horse, target: Horse) -> Text {
+  "You're keeping {kept.name} ({label(kept.look)}), "
+    + "and dappling {target.name} (to {label(dappled(target).look)}).\n{press_enter}"
+}
+
 fn memory_screen(referee: Referee) -> Text {
   var lines = List<Text>()
   for at, holder in [referee.neighbor(2), 2, referee.neighbor(0)] {
@@ -216,9 +223,15 @@ test "all game long, every screen is true" {
     }
 
     target = referee.herds[0][dapple]
+    question = waiting_screen(referee.herds[0][keep], target)
+    last_letter = letter(if referee.herds[0].size > 2 { dapple } else { keep })
+    expect session.answer(last_letter) == "\n{question}"
+    expect session.answer(last_letter) == press_enter
+    expect_commands(edit session, referee, rules, question)
+
     painted.push(target.name)
     kept_before = referee.stables[0].size
-    text = squeezed(session.answer("{letter(keep)} {letter(dapple)}"))
+    text = squeezed(session.answer(if seed == 1 { "{letter(keep)} {letter(dapple)}" } else { "" }))
     referee.play(move)
 
     var lines = List<Text>()

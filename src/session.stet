@@ -2,9 +2,9 @@
 import ./game { Game, Seat, herd_size, seats, was_painted, was_played }
 import ./horses { Horse, looks_of }
 import ./moves { Move }
-import ./questions { ask_dapple, ask_keep, turn_heading }
+import ./questions { ask_dapple, ask_keep, ask_to_confirm, turn_heading }
 import ./recollection { herds_on_the_way }
-import ./replies
+import ./replies { Choice }
 import ./scoring { points_added }
 import ./standings { painter_name, player, rival_at, team_sheets, verdict }
 
@@ -16,21 +16,21 @@ pub const farewell = "You put down your brush. The game is left unfinished."
 
 pub type Session {
   pub readonly game: Game,
-  keeping: Size? = none,  // The horse that the player has chosen, while the dapple is undecided.
+  pub readonly chosen: Choice = :nothing,
   has_quit: Bool = false,
 }
   // Until the game is over, the player has a choice to make.
   claim @game.is_over() or @game.painters[player].herd.size >= 2
 
-  // A horse that's been chosen is in the herd that the player holds now.
-  claim if @keeping is some(keep) { keep < @game.painters[player].herd.size }
+  // What's been chosen is in the herd that the player holds now.
+  claim @chosen.is_allowed(@game.painters[player].herd)
 
   // It's the same game from the deal to the final scores.
   claim every method { @game.printed == (old @game).printed }
 
 pub fn Session.new(deck: [Horse]) -> Session {
   claim result.game.printed == deck, result.game.painters.all(painter => painter.painted.is_empty())
-  claim result.keeping is none, not result.is_finished()
+  claim result.chosen is :nothing, not result.is_finished()
 
   Session { game: Game.new(deck) }
 }
@@ -45,7 +45,11 @@ pub fn Session.is_finished(self) -> Bool {
 pub fn Session.opening(self) -> Text { "{rules()}\n{turn_heading(@game)}\n{@question()}" }
 
 fn Session.question(self) -> Text {
-  if @keeping is some(keep) { ask_dapple(@game, keep) } else { ask_keep(@game) }
+  match @chosen {
+    :nothing => ask_keep(@game)
+    :keeping(keep) => ask_dapple(@game, keep)
+    :waiting(move) => ask_to_confirm(@game, move)
+  }
 }
 
 // The painter made this move, and no other choice. A herd of two leaves the neighbor one horse,
@@ -64,7 +68,7 @@ pub spec fn was_played_out(move: Move, seat: Seat, before: Game, after: Game) ->
 }
 
 pub fn Session.answer(edit self, line: [u8]) -> Text {
-  spec reply = replies.parse(line, (old @game).painters[player].herd, old @keeping)
+  spec reply = replies.parse(line, (old @game).painters[player].herd, old @chosen)
 
   // The move that's read is the one that's played, and nothing else changes the game.
   claim if reply is :play(move) {
@@ -75,7 +79,14 @@ pub fn Session.answer(edit self, line: [u8]) -> Text {
 
   // A slip never costs a turn.
   claim if reply is :play(move) {
-    replies.gives_both_letters(line, move) or line.trim().is_empty()
+    replies.gives_both_letters(line, move)
+      or (line.trim().is_empty() and old @chosen == :waiting(move))
+  }
+
+  // Enter does play the move that's waiting, and no move begins to wait without being shown.
+  claim if old @chosen is :waiting(move) and line.is_empty() { reply == :play(move) }
+  claim if @chosen is :waiting(move) and @chosen != old @chosen {
+    result == "\n{ask_to_confirm(@game, move)}"
   }
 
   // Each rival plays what it chooses from its own view, with nothing added and nothing left out.
@@ -85,23 +96,23 @@ pub fn Session.answer(edit self, line: [u8]) -> Text {
     }
   }
 
-  // A slip neither loses half a move nor ends the game.
+  // A slip neither loses what's been chosen nor ends the game.
   claim match reply {
-    :keep(at) => @keeping == at
-    :play(_) | :command(:back) => @keeping is none
-    else => @keeping == old @keeping
+    :choose(choice) => @chosen == choice
+    :play(_) | :command(:back) => @chosen is :nothing
+    else => @chosen == old @chosen
   }
 
   claim @has_quit == (old @has_quit or reply == :command(:quit))
 
-  match replies.parse(line, @game.painters[player].herd, @keeping) {
+  match replies.parse(line, @game.painters[player].herd, @chosen) {
     :play(move) => @play(move)
-    :keep(at) => {
-      @keeping = at
+    :choose(choice) => {
+      @chosen = choice
       "\n{@question()}"
     }
     :command(:back) => {
-      @keeping = none
+      @chosen = :nothing
       "\n{@question()}"
     }
     :command(:rules) => "\n{rules()}\n\n{@question()}"
@@ -116,7 +127,7 @@ pub fn Session.answer(edit self, line: [u8]) -> Text {
 }
 
 fn Session.play(edit self, move: Move) -> Text {
-  @keeping = none
+  @chosen = :nothing
   news = play_out(edit @game, move)
   if @game.is_over() {
     return "{news}\n=== Final scores ===\n\n{team_sheets(@game)}\n\n{verdict(@game)}"

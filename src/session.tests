@@ -9,17 +9,18 @@ fn typed(move: Move) -> Text {
   "{replies.letter(move.keep)} {replies.letter(dapple)}"
 }
 
-test "a move in two steps is the same as in one, whatever slips come between" {
+test "a move in three steps is the same as in one, whatever slips come between" {
   var direct = Session(deck.shuffled(3)), halting = Session(deck.shuffled(3))
   expected = direct.answer("c f")
   for line in [
     "", "z", "q", "a", "back", "rules", "c", "c", "k", "q", "teams", "memory", "e e", "3",
+    "b", "b", "back", "", "c", "f", "a", "z", "q", "e e", "a k", "rules", "teams", "memory", "3",
   ] {
     _ = halting.answer(line)
     expect not halting.is_finished()
   }
 
-  expect halting.answer("f") == expected
+  expect halting.answer("") == expected
   expect halting.game == direct.game
 }
 
@@ -42,7 +43,12 @@ test "the horses that are shown beside the letters are the ones that are kept an
   var session = Session(deck.shuffled(7))
   expect session.opening().contains("g  Sorrel   chestnut 3")
   expect session.answer("g").contains("f  Chester  chestnut 1 > 2")
-  expect session.answer("f")
+  expect session.answer("f") == """
+
+    You're keeping Sorrel (chestnut 3), and dappling Chester (to chestnut 2).
+    Press Enter to pass the herd, or type back.
+    """
+  expect session.answer("")
     .contains("You keep Sorrel (chestnut 3).\nYou dapple Chester (now chestnut 2).")
   expect session.game.painters[player].stable.map(horse => horse.name) == ["Sorrel"]
 }
@@ -98,7 +104,7 @@ test "the player is told who keeps a horse that it dappled" {
   var session = Session(deck.shuffled(7))
   for _ in 0..8 { _ = session.answer("a b") }
   last = session.game.painters[player].herd[1]
-  line = session.answer("a").lines().first_where(it => it.starts_with("Mabel keeps {last.name} "))
+  line = session.answer("a b").lines().first_where(it => it.starts_with("Mabel keeps {last.name} "))
   expect line is some(news) and news.ends_with(". It wears your dapple.")
 }
 
