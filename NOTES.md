@@ -32,7 +32,7 @@ None.
 - Two letters are always a whole move. They replace a chosen horse, or a move that's waiting.
 - While a move waits for Enter, the commands work as ever, and so do the refusals of two letters.
   Any other line that isn't blank only repeats "Press Enter". At the other questions, an empty line
-  is refused.
+  is refused. Blanks that the input ends on, with no Enter, don't play the move.
 - `t` and `m` are short for `teams` and `memory`, and `help` and `?` mean `rules`.
 - `quit` has to be typed in full. `q` is the key next to `a`, so it only says how to leave.
 - The end of the input is the same as `quit`: no scores are printed, and the exit code is 0. A wrong

@@ -15,7 +15,12 @@ fn play(seed: Int) {
   var session = Session(deck.shuffled(seed)), input = io.stdin()
   Console.print("DAPPLE AND PASS (seed {seed})\n\n{session.opening()}")
   while not session.is_finished() {
+    start = input.position()
     line = input.read_line() else return Console.print(farewell)
+
+    // A space and then Ctrl-D is read as a blank line too, but it isn't Enter.
+    is_cut_short = input.position() == start + line.size
+    if is_cut_short and line.trim().is_empty() and session.chosen is :waiting(_) { continue }
     Console.print(session.answer(line))
   }
 }

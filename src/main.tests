@@ -5,11 +5,20 @@ fn with_tool(scene: fn()) { scenarios.run(main, autostart: false, scene) }
 
 test "the game can be left by quitting or by ending the input" with scenarios {
   with_tool(() => {
-    result =
-      run_command("--seed 1", input: each("quit\na b\n", "", "a\n", "a\nb\n", "a\nb\nquit\n\n"))
+    result = run_command(
+      "--seed 1",
+      input: each("quit\na b\n", "", "a\n", "a\nb\n", "a\nb\n ", "a\nb\nquit\n\n"),
+    )
     expect result.exit_code == 0 and result.stderr == ""
     expect result.stdout.ends_with("{farewell}\n")
     expect not result.stdout.contains("turn 2")
+  })
+}
+
+test "a blank line plays the waiting move, however lines end" with scenarios {
+  with_tool(() => {
+    result = run_command("--seed 1", input: each("a\nb\n \n", "a\r\nb\r\n\r\n", "a\nb\na b"))
+    expect result.stdout.contains("turn 2")
   })
 }
 
