@@ -43,3 +43,7 @@ pub fn model_team_points(team: [Look]) -> Int {
   if coats.size == 1 and counts_up { return [0, 7, 12][team.size - 2] }
   if same_dapples and coats == Set.of([Coat.bay, :black, :chestnut, :gray]) { 10 } else { 0 }
 }
+
+pub fn lines_too_wide(text: Str) -> List<Text> {
+  text.lines().filter(line => line.char_count() > 80).map(line => copy line)
+}

@@ -1,6 +1,6 @@
 import random
 import ./deck
-import ./helpers { best_points, named }
+import ./helpers { best_points, lines_too_wide, named }
 import ./moves { allowed_moves }
 import ./referee { Referee }
 
@@ -144,4 +144,9 @@ test "with two horses left, one letter doesn't play a move" {
   for _ in 0..8 { _ = session.answer("a b") }
   _ = session.answer("b")
   expect session.game.painters[player].stable.size == 8
+}
+
+test "the stables fit in 80 columns when everyone has many horses of one coat" {
+  var session = Session(deck.shuffled(3))
+  for _ in 0..18 { expect lines_too_wide(session.answer("a b")) == [] }
 }

@@ -1,5 +1,5 @@
 import ./deck
-import ./helpers { looks, named }
+import ./helpers { lines_too_wide, looks, named }
 import ./moves { Move }
 
 // The verdict on a table where each painter has kept one of these horses.
@@ -67,4 +67,9 @@ test "a long list of spare horses wraps" {
        0  no team       bay 0, bay 2, bay 4, bay 6, gray 1,
                         gray 3
     """
+}
+
+test "spare horses with ten dapples or more fit in 80 columns" {
+  stable = named("chestnut 0, chestnut 2, chestnut 4, chestnut 10, chestnut 12, gray 1")
+  expect lines_too_wide(team_sheet(0, stable)) == []
 }
