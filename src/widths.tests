@@ -1,0 +1,82 @@
+// No line of the game is wider than 80 columns.
+import random
+import ./deck
+import ./game { Game, seats }
+import ./helpers { lines_too_wide }
+import ./horses { Coat, Horse, Look }
+import ./moves { Move, allowed_moves }
+import ./questions { ask_dapple, ask_keep, ask_to_confirm, turn_heading }
+import ./recollection { herds_on_the_way }
+import ./replies { letter }
+import ./session { Session }
+import ./standings { player, team_sheets }
+
+// A card is printed with up to 3 dapples, and the last horse of a herd can have gained 9 more.
+const most_dapples = 12
+
+// Returns a deck with only a few coats, so that each stable has long runs of them.
+fn lopsided_deck(edit rng: random.Rng) -> List<Horse> {
+  coats = List.filled_by(1 + rng.below(4), _ => Coat.all[rng.below(Coat.all.size)])
+  fewest_dapples = rng.below(most_dapples + 1)
+  var cards = deck.shuffled(1)
+  for edit card in cards {
+    card.look = Look {
+      coat: coats[rng.below(coats.size)],
+      dapples: fewest_dapples + rng.below(most_dapples + 1 - fewest_dapples),
+    }
+  }
+
+  cards
+}
+
+// Everyone keeps its first horse, and dapples its last.
+fn play_turn(edit game: Game) {
+  last = game.painters[player].herd.size - 1
+  game.play([Move { keep: 0, dapple: if last > 0 { last } else { none } }; seats])
+  if game.is_round_over() and not game.is_over() { game.deal() }
+}
+
+test "any stables fit, in the grid and in the team sheets" (seed: u32) {
+  set_time_limit(120s)
+  var rng = random.new(seed)
+  var game = Game.new(lopsided_deck(edit rng))
+  for _ in 0..=rng.below(20) { play_turn(edit game) }
+  expect lines_too_wide(turn_heading(game)) == []
+  expect lines_too_wide(team_sheets(game)) == []
+}
+
+test "the questions fit with the longest name and coat, and the most dapples" {
+  longest =
+    deck.shuffled(1).map(horse => horse.name).max_by(name => name.size) else panic("no cards")
+  look = Look { coat: :chestnut, dapples: 3 }
+  var game = Game.new(List.filled(80, Horse { name: longest, look }))
+  while game.painters[player].herd.size >= 2 {
+    last = game.painters[player].herd.size - 1
+    for screen in [
+      ask_keep(game),
+      ask_dapple(game, 0),
+      ask_to_confirm(game, Move { keep: 0, dapple: last }),
+      ask_to_confirm(game, Move { keep: last, dapple: 0 }),
+      herds_on_the_way(game),
+    ] {
+      expect lines_too_wide(screen) == []
+    }
+
+    play_turn(edit game)
+  }
+
+  expect game.painters[player].herd[0].look.dapples == most_dapples
+}
+
+test "every answer of a whole game fits" (seed: u32) {
+  set_time_limit(120s)
+  var session = Session(deck.shuffled(seed)), rng = random.new(seed)
+  expect lines_too_wide(session.opening()) == []
+  while rng.choice(allowed_moves(session.game.painters[player].herd)) is some(move) {
+    keep = "{letter(move.keep)}"
+    dapple = "{letter(move.dapple else panic("the last horse is never asked about"))}"
+    for line in ["", "z", "q", "a a", "teams", "memory", keep, dapple, "z", "{keep} {dapple}"] {
+      expect lines_too_wide(session.answer(line)) == []
+    }
+  }
+}
