@@ -46,3 +46,4 @@ None.
   is printed, on standard error.
 - In a grid of stables that wouldn't fit in 80 columns, no cell is wider than 15 characters, and a
   longer run of dapples goes on below.
+- A team sheet lists five horses to a line, or four where five wouldn't fit.

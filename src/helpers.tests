@@ -47,3 +47,39 @@ pub fn model_team_points(team: [Look]) -> Int {
 pub fn lines_too_wide(text: Str) -> List<Text> {
   text.lines().filter(line => line.char_count() > 80).map(line => copy line)
 }
+
+// The grid of stables, worked out from the rules.
+pub fn model_grid(stables: [List<Horse>]) -> Text {
+  whole = grid_with_cells_up_to(Int.max_value(), stables)
+  if lines_too_wide(whole).is_empty() { whole } else { grid_with_cells_up_to(15, stables) }
+}
+
+fn grid_with_cells_up_to(width: Int, stables: [List<Horse>]) -> Text {
+  var rows: List<List<Text>> = [["stables", "You", "Mabel", "Otto", "Wren"]]
+  for coat in Coat.all {
+    top = rows.size
+    rows.push([coat.name, "-", "-", "-", "-"])
+    for seat, stable in stables {
+      var at = top, cell = ""
+      for count in stable.filter(it => it.look.coat == coat).map(it => it.look.dapples).sorted() {
+        cell = "{cell} {count}".trim()
+        if cell.size > width {
+          at += 1
+          cell = "{count}"
+        }
+
+        if at == rows.size { rows.push(["", "", "", "", ""]) }
+        rows[at][seat + 1] = cell
+      }
+    }
+  }
+
+  rows.push(["points"] + stables.map(stable => "{best_points(stable)}"))
+  var lines = List.filled(rows.size, Text())
+  for column in 0..5 {
+    widest = rows.map(row => row[column].size).max() else panic("the grid has rows")
+    for at, row in rows { lines[at] += "  {row[column].pad_end(widest)}" }
+  }
+
+  lines.map(line => line.trim_end()).join("\n")
+}

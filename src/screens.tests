@@ -1,8 +1,8 @@
 // Plays whole games, and compares what's printed with what the referee knows.
 import random
 import ./deck
-import ./helpers { best_points, looks, model_team_points }
-import ./horses { Coat, Horse, Look }
+import ./helpers { best_points, looks, model_grid, model_team_points }
+import ./horses { Horse, Look }
 import ./moves { Move, allowed_moves }
 import ./referee { Referee }
 import ./session { Session }
@@ -35,18 +35,7 @@ fn as_left(referee: Referee, horse: Horse) -> Horse? {
   referee.view(0).passed.flat_map(herd => copy herd).last_where(it => it.name == horse.name)
 }
 
-fn grid(referee: Referee) -> Text {
-  var text = "stables You Mabel Otto Wren"
-  for coat in Coat.all {
-    text += "\n{coat.name}"
-    for stable in referee.stables {
-      dapples = stable.filter(it => it.look.coat == coat).map(it => it.look.dapples).sorted()
-      text += if dapples.is_empty() { " -" } else { dapples.map(count => " {count}").join("") }
-    }
-  }
-
-  "{text}\npoints {referee.stables.map(stable => "{best_points(stable)}").join(" ")}"
-}
+fn grid(referee: Referee) -> Text { squeezed(model_grid(referee.stables)) }
 
 fn keep_screen(referee: Referee) -> Text {
   neighbor = referee.neighbor(0)

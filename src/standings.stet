@@ -1,5 +1,6 @@
 // Describes the stables and their scores.
 import unicode
+import unicode/wrapping
 import ./game { Game, Seat, seats }
 import ./horses { Coat, Horse, Look, looks_of }
 import ./rivals { Rival }
@@ -28,6 +29,10 @@ pub fn score(stable: [Horse]) -> Int {
   best_grouping(looks_of(stable)).points
 }
 
+const screen_width = 80
+
+fn fits_screen(text: Str) -> Bool { text.lines().all(line => line.char_count() <= screen_width) }
+
 // Lines up the columns, and indents the rows.
 pub fn columns(rows: [List<Text>]) -> Text {
   unicode.format_table(rows, []).lines().map(line => "  {line.trim_end()}").join("\n")
@@ -41,7 +46,17 @@ pub fn stables_grid(game: Game) -> Text {
   }
 
   rows.push(["points"] + game.painters.map(painter => "{score(painter.stable)}"))
-  columns(rows)
+  grid = columns(rows)
+  if fits_screen(grid) { grid } else { columns(rows.flat_map(row => narrowed(row))) }
+}
+
+const narrow_cell_width = 15.0  // Four of these fit on the screen, beside the coats.
+
+// Continues each long cell of a row in its own column, on the rows below.
+fn narrowed(row: [Text]) -> List<List<Text>> {
+  cells = row.map(cell => wrapping.at_spaces(cell, narrow_cell_width, word => F64(word.size)))
+  height = cells.map(lines => lines.size).max() else panic("a row has cells")
+  List.filled_by(height, at => cells.map(lines => lines.get(at) else ""))
 }
 
 fn dapples_of(coat: Coat, stable: [Horse]) -> Text {
@@ -77,11 +92,16 @@ fn team_sheet(seat: Seat, stable: [Horse]) -> Text {
   lines.join("\n")
 }
 
-const labels_per_line = 5  // This many fit in 80 columns.
-
 fn sheet_line(points: Int, title: Str, looks: [Look]) -> Text {
   lead = "{"{points}".pad_start(4)}  {title.pad_end(12)}  "
-  lead + looks.chunks(labels_per_line).map(part => labels(part)).join(",\n{" ".repeat(lead.size)}")
+
+  // Five labels fit on a line, unless several have ten dapples or more.
+  text = labels_after(lead, looks, 5)
+  if fits_screen(text) { text } else { labels_after(lead, looks, 4) }
+}
+
+fn labels_after(lead: Str, looks: [Look], per_line: Size) -> Text {
+  lead + looks.chunks(per_line).map(part => labels(part)).join(",\n{" ".repeat(lead.size)}")
 }
 
 pub fn team_sheets(game: Game) -> Text {

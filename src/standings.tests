@@ -1,5 +1,5 @@
 import ./deck
-import ./helpers { lines_too_wide, looks, named }
+import ./helpers { looks, named }
 import ./moves { Move }
 
 // The verdict on a table where each painter has kept one of these horses.
@@ -71,5 +71,9 @@ test "a long list of spare horses wraps" {
 
 test "spare horses with ten dapples or more fit in 80 columns" {
   stable = named("chestnut 0, chestnut 2, chestnut 4, chestnut 10, chestnut 12, gray 1")
-  expect lines_too_wide(team_sheet(0, stable)) == []
+  expect team_sheet(0, stable) == """
+    You: 0 points
+       0  no team       chestnut 0, chestnut 2, chestnut 4, chestnut 10,
+                        chestnut 12, gray 1
+    """
 }

@@ -2,14 +2,14 @@
 import random
 import ./deck
 import ./game { Game, seats }
-import ./helpers { lines_too_wide }
+import ./helpers { lines_too_wide, model_grid }
 import ./horses { Coat, Horse, Look }
 import ./moves { Move, allowed_moves }
 import ./questions { ask_dapple, ask_keep, ask_to_confirm, turn_heading }
 import ./recollection { herds_on_the_way }
 import ./replies { letter }
 import ./session { Session }
-import ./standings { player, team_sheets }
+import ./standings { player, stables_grid, team_sheets }
 
 // A card is printed with up to 3 dapples, and the last horse of a herd can have gained 9 more.
 const most_dapples = 12
@@ -43,6 +43,7 @@ test "any stables fit, in the grid and in the team sheets" (seed: u32) {
   for _ in 0..=rng.below(20) { play_turn(edit game) }
   expect lines_too_wide(turn_heading(game)) == []
   expect lines_too_wide(team_sheets(game)) == []
+  expect stables_grid(game) == model_grid(game.painters.map(painter => painter.stable))
 }
 
 test "the questions fit with the longest name and coat, and the most dapples" {
@@ -79,4 +80,40 @@ test "every answer of a whole game fits" (seed: u32) {
       expect lines_too_wide(session.answer(line)) == []
     }
   }
+}
+
+fn grid_after(seed: Int, moves: Size) -> Text {
+  var session = Session(deck.shuffled(seed))
+  for _ in 0..moves { _ = session.answer("a b") }
+  stables_grid(session.game)
+}
+
+test "a grid that fits keeps its long cells" {
+  expect grid_after(0, 14) == """
+      stables   You                    Mabel        Otto           Wren
+      bay       0 0 1 1 1 2 3 3 5 5 6  2 2 4 4      -              1
+      black     2 5                    1 1 1 1      0 0 0 2 2 2 3  1 6
+      chestnut  0                      0 0 3 3 3 4  0 1 2          1 1
+      gray      1                      -            3 3            1 1 1 2 2 2 3 3 3
+      pearl     -                      -            0 0            1
+      gold      -                      3            2              -
+      points    21                     42           35             38
+    """
+}
+
+test "in a grid that doesn't fit, a long run goes on below" {
+  expect grid_after(3, 17) == """
+      stables   You              Mabel            Otto             Wren
+      bay       0 0 1 2 2 3 3 3  2                -                3
+                3 3 3 3 4 5 5
+      black     3                1 2 3            1 1 1 2 2 2 2 3  -
+                                                  3 3 4
+      chestnut  2 3              3                2 2 3 3          0 0 0 0 1 2 3 3
+                                                                   3 4
+      gray      -                0 0 0 1 1 1 1 2  -                0 0 1 2 3
+                                 3 3 3 4
+      pearl     -                1                1                0 0
+      gold      -                -                2 3              -
+      points    39               48               55               47
+    """
 }
