@@ -2,7 +2,8 @@
 import cli
 import io
 import ./deck
-import ./session { Session, farewell }
+import ./resuming
+import ./session { Session }
 
 // Dapple and Pass: draft horses into teams, against three computer painters.
 data Options {
@@ -16,12 +17,16 @@ fn play(seed: Int) {
   Console.print("DAPPLE AND PASS (seed {seed})\n\n{session.opening()}")
   while not session.is_finished() {
     start = input.position()
-    line = input.read_line() else return Console.print(farewell)
+    line = input.read_line() else copy "quit".bytes
 
     // A space and then Ctrl-D is read as a blank line too, but it isn't Enter.
     is_cut_short = input.position() == start + line.size
     if is_cut_short and line.trim().is_empty() and session.chosen is :waiting(_) { continue }
     Console.print(session.answer(line))
+  }
+
+  if not session.game.is_over() and not session.played.is_empty() {
+    Console.print(resuming.instructions(seed, session.played))
   }
 }
 

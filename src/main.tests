@@ -1,5 +1,6 @@
 // These tests run the real main on a simulated machine.
 import server/scenarios { CommandResult, becomes_true, run_command, start_command }
+import ./session { farewell }
 
 fn with_tool(scene: fn()) { scenarios.run(main, autostart: false, scene) }
 
@@ -12,6 +13,32 @@ test "the game can be left by quitting or by ending the input" with scenarios {
     expect result.exit_code == 0 and result.stderr == ""
     expect result.stdout.ends_with("{farewell}\n")
     expect not result.stdout.contains("turn 2")
+  })
+}
+
+test "leaving lists the moves that were played, and no others" with scenarios {
+  with_tool(() => {
+    (typed, listed) = each(
+      ("C,F\n", "cf"),
+      ("c\nb\nb\nback\nc\nf\n\n", "cf"),
+      ("c f\na\n", "cf"),
+      ("c f\na\nb\n", "cf"),
+      ("c f\na a\na j\nc\na\nd e\n", "cfde"),
+      ("a b\n".repeat(8) + "b\n\nj a\n", "ababababababababbaja"),
+    )
+    result = run_command("--seed 7", input: typed + each("", "quit\na b\n"))
+    expect result.exit_code == 0 and result.stderr == ""
+    expect result.stdout.ends_with(
+      "\nYou put down your brush. The game is left unfinished.\n"
+        + "To go on from here, start it with these options:\n  --seed 7 --moves {listed}\n"
+    )
+  })
+}
+
+test "a game that's over has nothing to go on with" with scenarios {
+  with_tool(() => {
+    expect run_command("--seed 3", input: "a b\n".repeat(18)).stdout
+      .ends_with("Otto wins with 57.\n")
   })
 }
 

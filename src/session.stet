@@ -16,6 +16,7 @@ pub const farewell = "You put down your brush. The game is left unfinished."
 
 pub type Session {
   pub readonly game: Game,
+  pub readonly played: List<Move> = [],  // The player's moves since the deal.
   pub readonly chosen: Choice = :nothing,
   has_quit: Bool = false,
 }
@@ -77,6 +78,9 @@ pub fn Session.answer(edit self, line: [u8]) -> Text {
     @game == old @game
   }
 
+  // Each move that's played is listed, and nothing else is.
+  claim @played == if reply is :play(move) { old @played + [move] } else { old @played }
+
   // A slip never costs a turn.
   claim if reply is :play(move) {
     replies.gives_both_letters(line, move)
@@ -128,6 +132,7 @@ pub fn Session.answer(edit self, line: [u8]) -> Text {
 
 fn Session.play(edit self, move: Move) -> Text {
   @chosen = :nothing
+  @played.push(move)
   news = play_out(edit @game, move)
   if @game.is_over() {
     return "{news}\n=== Final scores ===\n\n{team_sheets(@game)}\n\n{verdict(@game)}"

@@ -8,6 +8,7 @@ import ./moves { Move, allowed_moves }
 import ./questions { ask_dapple, ask_keep, ask_to_confirm, turn_heading }
 import ./recollection { herds_on_the_way }
 import ./replies { letter }
+import ./resuming
 import ./session { Session }
 import ./standings { player, stables_grid, team_sheets }
 
@@ -80,6 +81,11 @@ test "every answer of a whole game fits" (seed: u32) {
       expect lines_too_wide(session.answer(line)) == []
     }
   }
+}
+
+test "the options fit with the longest seed and the most moves" {
+  moves = List.filled(17, Move { keep: 0, dapple: 1 })
+  expect lines_too_wide(resuming.instructions(Int.min_value(), moves)) == []
 }
 
 fn grid_after(seed: Int, moves: Size) -> Text {
