@@ -5,8 +5,9 @@ table. Each turn you keep one horse and paint a permanent dapple on another, to 
 neighbor or to perfect it for its return. The best stable after two rounds of ten turns wins.
 
     stet build
-    tmp/main             # a new deal
-    tmp/main --seed 7    # the deal that showed this seed
+    tmp/main                          # a new deal
+    tmp/main --seed 7                 # the deal that showed this seed
+    tmp/main --seed 7 --moves cfab    # that game, after the moves "c f" and "a b"
 
 ## Playing
 Type a horse's letter to keep it, and then the letter of the one to dapple. The move is shown, and
@@ -22,6 +23,9 @@ neighbor count that dapple.
 | `back` | choose a different horse to keep |
 | `rules` | read the rules again |
 | `quit` | leave the game |
+
+If you leave by `quit` or Ctrl-D after at least one move, the game prints the options that take it up
+again from there. No file is written. Ctrl-C just ends the program, and prints no options.
 
 "bay 2" is a bay horse with two dapples. Each horse scores in at most one team.
 

@@ -3,17 +3,18 @@ import cli
 import io
 import ./deck
 import ./resuming
-import ./session { Session }
+import ./session { NotAllowed, Session }
 
 // Dapple and Pass: draft horses into teams, against three computer painters.
 data Options {
-  seed: Int?,  // deal the same cards as the game that showed this number
-}
+  seed: Int?,    // deal the same cards as the game that showed this number
+  moves: Text?,  // go on from these moves, as listed when you left
+} where moves is none or seed is not none, "--moves needs --seed"
 
-Options is cli.Cli { seed as "--seed N" }
+Options is cli.Cli { seed as "--seed N", moves as "--moves LETTERS" }
 
-fn play(seed: Int) {
-  var session = Session(deck.shuffled(seed)), input = io.stdin()
+fn play(seed: Int, take session: Session) {
+  var input = io.stdin()
   Console.print("DAPPLE AND PASS (seed {seed})\n\n{session.opening()}")
   while not session.is_finished() {
     start = input.position()
@@ -32,6 +33,16 @@ fn play(seed: Int) {
 
 fn main() -> u8 {
   options = cli.read<Options>("dapple") catch e { return cli.report(e) }
-  play(options.seed else Random.below(1_000_000)) catch e { return io.report(2, "dapple: {e}") }
+  seed = options.seed else Random.below(1_000_000)
+  session = Session.resumed(deck.shuffled(seed), resuming.moves_of(options.moves else "")) catch e {
+    message: LogLine = match e {
+      resuming.Malformed(problem) => problem.message
+      NotAllowed(move) => "move {move.move_number} of --moves isn't allowed on its turn"
+    }
+
+    return cli.report(cli.invalid("dapple", message))
+  }
+
+  play(seed, session) catch e { return io.report(2, "dapple: {e}") }
   0
 }

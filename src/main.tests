@@ -1,5 +1,6 @@
 // These tests run the real main on a simulated machine.
 import server/scenarios { CommandResult, becomes_true, run_command, start_command }
+import ./helpers { lines_too_wide }
 import ./session { farewell }
 
 fn with_tool(scene: fn()) { scenarios.run(main, autostart: false, scene) }
@@ -73,7 +74,54 @@ test "each question is printed before its answer is read" with scenarios {
 
 test "options" with scenarios {
   with_tool(() => {
-    expect run_command("--help").stdout.contains("--seed N")
+    help = run_command("--help").stdout
+    expect help.contains("--seed N") and help.contains("--moves LETTERS")
+    expect lines_too_wide(help) == []
     expect run_command("--seed x").exit_code == 2
+  })
+}
+
+// All that's printed from the first heading that has this title.
+fn from_heading(title: Str, output: Str) -> Text {
+  (_, some(rest)) = output.cut_text("=== {title} ===") else panic("no such heading")
+  "=== {title} ==={rest}"
+}
+
+test "--moves prints the opening, and goes on from the turn that it reaches" with scenarios {
+  with_tool(() => {
+    (letters, typed, title) = each(
+      ("", "", "Round 1 of 2, turn 1 of 10"),
+      ("cfabbada", "c f\na b\nb a\nd a\n", "Round 1 of 2, turn 5 of 10"),
+      ("CFaBBada", "c f\na b\nb a\nd a\n", "Round 1 of 2, turn 5 of 10"),
+      ("ab".repeat(8), "a b\n".repeat(8), "Round 1 of 2, turn 9 of 10"),
+      ("ab".repeat(9), "a b\n".repeat(9), "Round 2 of 2, turn 1 of 10"),
+      ("ab".repeat(17), "a b\n".repeat(17), "Round 2 of 2, turn 9 of 10"),
+    )
+    later = "memory\nb\n\nc\na\nd e\nquit\n"
+    unbroken = run_command("--seed 7", input: typed + later).stdout
+    (opening, _) = unbroken.cut_text("=== ")
+    expect run_command("--seed 7 --moves={letters}", input: later)
+      == CommandResult { exit_code: 0, stdout: opening + from_heading(title, unbroken) }
+  })
+}
+
+test "a wrong --moves prints only what's wrong" with scenarios {
+  with_tool(() => {
+    (options, message) = each(
+      ("--moves ab", "--moves needs --seed"),
+      ("--moves=", "--moves needs --seed"),
+      ("--seed 7 --moves aba", "--moves has an odd length, and each move is two letters"),
+      ("--seed 7 --moves a1", "--moves takes only letters"),
+      ("--seed 7 --moves a,b", "--moves takes only letters"),
+      ("--seed 7 --moves é", "--moves takes only letters"),
+      ("--seed 7 --moves {"ab".repeat(18)}", "--moves takes at most 17 pairs of letters"),
+      ("--seed 7 --moves aA", "move 1 of --moves isn't allowed on its turn"),
+      ("--seed 7 --moves ka", "move 1 of --moves isn't allowed on its turn"),
+      ("--seed 7 --moves ajaj", "move 2 of --moves isn't allowed on its turn"),
+      ("--seed 7 --moves {"ab".repeat(16)}ad", "move 17 of --moves isn't allowed on its turn"),
+    )
+    result = run_command(options, input: "a b\n")
+    expect result == CommandResult { exit_code: 2, stderr: "dapple: {message} (see --help)\n" }
+    expect lines_too_wide(result.stderr) == []
   })
 }

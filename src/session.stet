@@ -36,6 +36,20 @@ pub fn Session.new(deck: [Horse]) -> Session {
   Session { game: Game.new(deck) }
 }
 
+pub data NotAllowed { move_number: Size }  // Counts from 1.
+
+// Deals the game, and plays these moves silently.
+pub fn Session.resumed(deck: [Horse], moves: [Move]) -> Session {
+  var session = Session(deck)
+  for at, move in moves {
+    herd = session.game.painters[player].herd
+    if not move.is_allowed(herd) { fail NotAllowed { move_number: at + 1 } }
+    _ = session.play(move)
+  }
+
+  session
+}
+
 pub fn Session.is_finished(self) -> Bool {
   // Nobody is sent away with turns still to play, unless they asked to leave.
   claim result == (@has_quit or @game.painters[player].stable.size == 20)

@@ -24,3 +24,11 @@ test "$(wc -l < deals)" -gt 1
 { head -c 10000000 /dev/zero | tr '\0' a; printf '\n\377\376\n'; cat moves; } > noisy
 "$PROGRAM" --seed "$seed" < noisy > third
 grep -v "^Type a horse's letter" third | cmp - first
+
+# The options that are printed on leaving take the game up again, even if no seed was given.
+head -n 17 moves | "$PROGRAM" > left
+options=$(tail -n 1 left)
+echo 'b a' | "$PROGRAM" $options | sed -n '/=== Round 2 of 2, turn 9 /,$p' > resumed
+{ head -n 17 moves; echo 'b a'; } | "$PROGRAM" ${options%--moves*} > unbroken
+grep -q '=== Final scores ===' resumed
+sed -n '/=== Round 2 of 2, turn 9 /,$p' unbroken | cmp - resumed
