@@ -65,9 +65,16 @@ she passes to you.
   is. A rival is given all of that memory, and a deal clears it. That the rivals make use of it is
   only tested.
 - **Your moves.** A move that's read from your typing is an allowed one, and it's the one that's
-  played. Any other line leaves the table as it was, and a line that's refused also keeps the horse
-  that you had chosen. The only line that leaves the game early is `quit`. Which lines are read as
-  which moves is only tested, and so is the loop that reads them.
+  played. It's played only by a line that gives both its letters, or by an empty or blank line while
+  it's waiting, and an empty line always plays it then. No move begins to wait without being shown.
+  Any other line leaves the table as it was, and a line that's refused also keeps the horse or the
+  move that you had chosen. The only line that leaves the game early is `quit`. What a single letter
+  chooses is only tested, and so are the words that show a move, and the loop that reads the lines.
+- **Going on.** Each move that you play is listed, and nothing else is. The letters for any unfinished
+  game are accepted, and with the same cards they lead to the very table that you left, with
+  everyone's memory. Moves are accepted only if there are at most 17 pairs of letters, each allowed
+  on its turn. Printing the options, reading the command line and dealing from the seed are only
+  tested.
 - **Hints.** The points that are worked out for a horse are what it would add to the best score of
   your stable, and of the one that you pass to. When you're choosing what to keep, the neighbor's are
   for the horse as an allowed move would hand it on, and undappled if it can be. That each is shown
@@ -76,5 +83,6 @@ she passes to you.
 
 The deck, the rivals' judgment and all that's printed are only tested. Whole games are compared with
 a plain model of the table, turn by turn: what each painter knows, and the hints, stables, teams,
-memory and news on the screen. The proofs cover calls that return. Overflow, indexes and what
-each function requires of its caller are checked at run time.
+memory and news on the screen. That no line is wider than 80 columns is tested on whole games, on
+lopsided stables, and on the longest names with the most dapples. The proofs cover calls that return.
+Overflow, indexes and what each function requires of its caller are checked at run time.

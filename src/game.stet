@@ -31,6 +31,9 @@ pub type Game {
       and painter.stable.size + painter.herd.size == @round * herd_size
   }
 
+  // A herd never grows beyond the size that it was dealt at.
+  claim @painters[0].herd.size <= herd_size
+
   // No horse is ever lost or copied, and none changes its coat.
   claim every name: Text, coat: Coat {
     copies_of(name, coat, @printed)

@@ -10,6 +10,9 @@ pub fn Move.is_allowed(self, herd: [Horse]) -> Bool {
   if @dapple is some(at) { at < herd.size and at != @keep } else { herd.size == 1 }
 }
 
+// Both of its horses can be named by a letter.
+pub spec fn Move.has_two_letters(self) -> Bool { @keep < 26 and @dapple is some(at) and at < 26 }
+
 pub fn allowed_moves(herd: [Horse]) -> List<Move> {
   claim every move: Move { result.has(move) == move.is_allowed(herd) }
 

@@ -1,6 +1,7 @@
 // Writes down an unfinished game, as the options that take it up again, and reads them back.
 import ./moves { Move }
 import ./replies { letter }
+import ./session { Session }
 
 const max_moves = 17  // One more would end the game.
 
@@ -10,8 +11,22 @@ pub table Malformed | message: LogLine {
   too_many          | "--moves takes at most 17 pairs of letters"
 }
 
-// Two letters for each move: the horse that's kept, and the horse that's dappled.
+spec fn names_horse(typed: u8, at: Int) -> Bool {
+  0 <= at < 26 and (Int(typed) == Int('a') + at or Int(typed) == Int('A') + at)
+}
+
+// There are two letters for each move: the horse that's kept, and the horse that's dappled.
+spec fn lists(letters: [u8], moves: [Move]) -> Bool {
+  letters.size == 2 * moves.size and every at, move in moves {
+    names_horse(letters[2 * at], move.keep)
+      and move.dapple is some(dapple)
+      and names_horse(letters[2 * at + 1], dapple)
+  }
+}
+
 fn letters_of(moves: [Move]) -> Text {
+  claim if every move in moves { move.has_two_letters() } { lists(result.bytes, moves) }
+
   var letters = ""
   for move in moves {
     letters.push_char(letter(move.keep))
@@ -23,6 +38,10 @@ fn letters_of(moves: [Move]) -> Text {
 
 // Whether each move is allowed depends on its turn, so that's left to the session.
 pub fn moves_of(letters: [u8]) -> List<Move> {
+  claim if succeeds { lists(letters, result) }
+  claim succeeds
+    == (letters.all(typed => typed.is_letter()) and letters.size % 2 == 0 and letters.size <= 34)
+
   if not letters.all(typed => typed.is_letter()) { fail Malformed.not_letters }
   if letters.size % 2 != 0 { fail Malformed.odd_length }
   if letters.size > 2 * max_moves { fail Malformed.too_many }
@@ -35,4 +54,15 @@ fn position(typed: u8) -> Size { Int(typed.lower_ascii()) - Int('a') }
 
 pub fn instructions(seed: Int, moves: [Move]) -> Text {
   "To go on from here, start it with these options:\n  --seed {seed} --moves {letters_of(moves)}"
+}
+
+// The letters of any unfinished game are accepted, and lead to the very table that was left. This
+// is only here to be proved.
+pub fn resumes_exactly(left: Session) -> Bool {
+  require not left.game.is_over()
+
+  claim succeeds and result
+
+  again = Session.resumed(left.game.printed, moves_of(letters_of(left.played)))
+  again.game == left.game and again.played == left.played and not again.is_finished()
 }

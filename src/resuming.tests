@@ -1,7 +1,6 @@
 import random
 import ./deck
 import ./moves { allowed_moves }
-import ./session { Session }
 import ./standings { player }
 
 test "a game that's taken up after any move is the one that was left" {

@@ -26,8 +26,37 @@ pub type Session {
   // What's been chosen is in the herd that the player holds now.
   claim @chosen.is_allowed(@game.painters[player].herd)
 
+  // The table, with everyone's memory, follows from the cards and the moves that are listed.
+  claim replayed(@game.printed, @played) == @game
+
+  // Each listed move has two letters, and there's one for each turn but the last of a round.
+  claim every move in @played { move.has_two_letters() }
+  claim @played.size
+    == @game.painters[player].stable.size - @game.painters[player].stable.size / herd_size
+
   // It's the same game from the deal to the final scores.
   claim every method { @game.printed == (old @game).printed }
+
+// The game that these moves lead to. It's none if one of them isn't allowed on its turn.
+spec fn replayed(deck: [Horse], moves: [Move]) -> Game? {
+  if deck.size != 80 { return none }
+  last = moves.last() else return Game.new(deck)
+  after_move(try replayed(deck, moves[..moves.size - 1]), last)
+}
+
+fn after_move(take game: Game, move: Move) -> Game? {
+  if not move.is_allowed(game.painters[player].herd) { return none }
+  _ = play_out(edit game, move)
+  game
+}
+
+proof fn refusal_stands(deck: [Horse], moves: [Move], count: Int) {
+  require 0 <= count <= moves.size, replayed(deck, moves[..count]) is none
+
+  claim replayed(deck, moves) is none
+
+  if count < moves.size { refusal_stands(deck, moves[..moves.size - 1], count) }
+}
 
 pub fn Session.new(deck: [Horse]) -> Session {
   claim result.game.printed == deck, result.game.painters.all(painter => painter.painted.is_empty())
@@ -40,10 +69,19 @@ pub data NotAllowed { move_number: Size }  // Counts from 1.
 
 // Deals the game, and plays these moves silently.
 pub fn Session.resumed(deck: [Horse], moves: [Move]) -> Session {
+  claim if succeeds {
+    result.game.printed == deck and result.played == moves and result.chosen is :nothing
+  }
+
+  claim fails == (replayed(deck, moves) is none)
+
   var session = Session(deck)
   for at, move in moves {
-    herd = session.game.painters[player].herd
-    if not move.is_allowed(herd) { fail NotAllowed { move_number: at + 1 } }
+    if not move.is_allowed(session.game.painters[player].herd) {
+      proof refusal_stands(deck, moves, at + 1)
+      fail NotAllowed { move_number: at + 1 }
+    }
+
     _ = session.play(move)
   }
 
