@@ -125,3 +125,24 @@ test "a wrong --moves prints only what's wrong" with scenarios {
     expect lines_too_wide(result.stderr) == []
   })
 }
+
+const rules: [u8] = embed "rules.txt"
+const transcripts = embed "transcripts/"  // Each has all that follows the opening rules.
+
+test "the owner's transcripts are printed exactly" with scenarios {
+  with_tool(() => {
+    (file, seed, options, typed) = each(
+      ("slip.txt", 7, "", "c\nb\nb\nback\nc\nf\n\n"),
+      ("teams_while_waiting.txt", 7, "", "a\nb\nteams\nquit\n"),
+      ("two_horses.txt", 7, " --moves abababababababab", "b\n\nquit\n"),
+      ("memory_after_resuming.txt", 7, " --moves cfabbada", "memory\nc\na\nd e\nquit\n"),
+      ("narrow_grid.txt", 3, " --moves ababababababababababababababababab", "a b\n"),
+      ("grid_that_fits.txt", 0, " --moves abababababababababababababab", ""),
+    )
+    (_, transcript) =
+      transcripts.first_where(((name, _)) => name == file) else panic("no such file")
+    stdout = "DAPPLE AND PASS (seed {seed})\n\n{rules.utf8_lossy()}\n{transcript.utf8_lossy()}"
+    expect run_command("--seed {seed}{options}", input: typed)
+      == CommandResult { exit_code: 0, stdout }
+  })
+}
