@@ -44,6 +44,7 @@ spec fn replayed(deck: [Horse], moves: [Move]) -> Game? {
   after_move(try replayed(deck, moves[..moves.size - 1]), last)
 }
 
+// Only claims call this, since they can't call a function that edits its argument.
 fn after_move(take game: Game, move: Move) -> Game? {
   if not move.is_allowed(game.painters[player].herd) { return none }
   _ = play_out(edit game, move)
