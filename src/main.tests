@@ -126,6 +126,17 @@ test "a wrong --moves prints only what's wrong" with scenarios {
   })
 }
 
+test "from a herd of five, a hint counts the dapple that's gained on the way back" with scenarios {
+  with_tool(() => {
+    // The player has two bay 2s, and Flint can only join them if it's left alone.
+    rows = run_command("--seed 4 --moves jdidaeacaf", input: "e\n").stdout
+      .lines()
+      .filter(line => line.contains("Flint") and line.contains(">"))
+      .map(line => copy line)
+    expect rows == ["  b  Flint   bay 1 > 2       -          spoils +5 to +0"]
+  })
+}
+
 const rules: [u8] = embed "rules.txt"
 const transcripts = embed "transcripts/"  // Each has all that follows the opening rules.
 
