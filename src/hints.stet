@@ -8,38 +8,51 @@ import ./standings { player, score }
 // The points that one horse would add to each stable.
 pub data Hint { for_player: Int, for_neighbor: Int }
 
-// `kept` is the horse that the player has chosen this turn, if it has chosen one yet.
-pub fn hint(game: Game, horse: Horse, kept: Horse? = none) -> Hint {
-  // The neighbor is the painter that a turn hands the player's herd to.
-  spec neighbors = game.painters[game.seat_after(player, 1)].stable
-  spec own = game.painters[player].stable
-  claim result.for_neighbor == score(neighbors + [horse]) - score(neighbors)
-  claim result.for_player
-    == if kept is some(first) {
-      score(own + [first] + [horse]) - score(own + [first])
-    } else {
-      score(own + [horse]) - score(own)
-    }
+// This is private so that a screen can't ask about a horse that could never reach the stable.
+fn worth(stable: [Horse], horse: Horse) -> Int {
+  claim if stable.size < Size.max_items() { result == score(stable + [horse]) - score(stable) }
 
-  view = game.view(player)
-  stable = if kept is some(first) { view.stables[0] + [first] } else { view.stables[0] }
-  Hint {
-    for_player: points_added(looks_of(stable), horse.look),
-    for_neighbor: points_added(looks_of(view.stables[1]), horse.look),
-  }
+  points_added(looks_of(stable), horse.look)
 }
+
+// The neighbor is the painter that a turn hands the player's herd to.
+spec fn neighbors_stable(game: Game) -> [Horse] { game.painters[game.seat_after(player, 1)].stable }
 
 // The hint for the horse at this position of the player's herd, before any has been chosen.
 pub fn keep_hint(game: Game, at: Size) -> Hint {
   spec herd = game.painters[player].herd
-  claim result.for_player == hint(game, herd[at]).for_player
-  claim result.for_neighbor == hint(game, as_handed_on(herd, at)).for_neighbor
+  claim result.for_player == worth(game.painters[player].stable, herd[at])
+  claim result.for_neighbor == worth(neighbors_stable(game), as_handed_on(herd, at))
 
-  held = game.painters[player].herd
+  view = game.view(player)
   Hint {
-    for_player: hint(game, held[at]).for_player,
-    for_neighbor: hint(game, as_handed_on(held, at)).for_neighbor,
+    for_player: worth(view.stables[0], view.herd[at]),
+    for_neighbor: worth(view.stables[1], as_handed_on(view.herd, at)),
   }
+}
+
+// What the horse at this position would add to the neighbor's stable, if the player made this move.
+pub fn points_if_passed(game: Game, move: Move, at: Size) -> Int {
+  spec herd = game.painters[player].herd
+  claim any horse: Horse {
+    move.hands_on(herd, at, horse) and result == worth(neighbors_stable(game), horse)
+  }
+
+  view = game.view(player)
+  worth(view.stables[1], move.hand_on(view.herd)[move.new_position(at)])
+}
+
+// What it would add to the player's own stable, beside the horse that's kept, if it came back.
+pub fn points_if_back(game: Game, move: Move, at: Size) -> Int {
+  spec painter = game.painters[player]
+  claim result == worth(
+    painter.stable + [painter.herd[move.keep]],
+    move.hand_on(painter.herd)[move.new_position(at)],
+  )
+
+  view = game.view(player)
+  horse = move.hand_on(view.herd)[move.new_position(at)]
+  worth(view.stables[0] + [view.herd[move.keep]], horse)
 }
 
 // The horse at this position as the neighbor would get it, with no dapple that could be avoided.

@@ -58,6 +58,19 @@ pub spec fn Move.leaves(self, herd: [Horse], rest: [Horse]) -> Bool {
   }
 }
 
+// Where the horse at this position is in the herd that's handed on.
+pub fn Move.new_position(self, at: Size) -> Size {
+  require at != @keep
+
+  claim every herd: [Horse], rest: [Horse] {
+    if @keep < herd.size and at < herd.size and @leaves(herd, rest) {
+      @hands_on(herd, at, rest[result])
+    }
+  }
+
+  if at < @keep { at } else { at - 1 }
+}
+
 // Returns the herd that the neighbor receives.
 pub fn Move.hand_on(self, herd: [Horse]) -> List<Horse> {
   require @is_allowed(herd)

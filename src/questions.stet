@@ -1,6 +1,6 @@
 // What the player is shown before each step of a move.
 import ./game { Game, herd_size, rounds, seats }
-import ./hints { hint, keep_hint }
+import ./hints { keep_hint, points_if_back, points_if_passed }
 import ./horses { Horse }
 import ./moves { Move }
 import ./recollection { change_since_passed }
@@ -59,22 +59,35 @@ pub fn ask_dapple(game: Game, keep: Size) -> Text {
   if comes_back(view.herd) { rows[0].push("if it comes back") }
   for at, horse in view.herd {
     if at == keep { continue }
-    before = hint(game, horse, kept)
-    after = hint(game, Horse { ..horse, look: horse.look.dappled() }, kept)
+    sparing = sparing_move(view.herd, keep, at)
+    dappling = Move { keep, dapple: at }
     var row: List<Text> = [
       "{letter(at)}",
       horse.name,
       "{horse.look.label()} > {horse.look.dapples + 1}",
-      effect_of_dapple(before.for_neighbor, after.for_neighbor),
+      effect_of_dapple(points_if_passed(game, sparing, at), points_if_passed(game, dappling, at)),
     ]
     if comes_back(view.herd) {
-      row.push(effect_of_dapple(before.for_player, after.for_player))
+      row.push(
+        effect_of_dapple(points_if_back(game, sparing, at), points_if_back(game, dappling, at))
+      )
     }
 
     rows.push(row)
   }
 
   "{columns(rows)}\n\nYou're keeping {kept.name}. Dapple which horse?"
+}
+
+// A move that keeps one horse, and leaves another undappled if it can be.
+fn sparing_move(herd: [Horse], keep: Size, spared: Size) -> Move {
+  require keep < herd.size, spared < herd.size, keep != spared
+
+  claim result.is_allowed(herd), result.keep == keep
+  claim if herd.size > 2 { result.dapple != spared }
+
+  if herd.size == 2 { return Move { keep, dapple: spared } }
+  Move { keep, dapple: [0, 1, 2].first_where(at => at != keep and at != spared) }
 }
 
 pub fn ask_to_confirm(game: Game, move: Move) -> Text {
