@@ -1,5 +1,7 @@
 // The numbers that are shown beside each horse in the player's herd.
-import ./game { Game }
+part hints_lemmas
+
+import ./game { Game, seats }
 import ./horses { Horse, looks_of }
 import ./moves { Move }
 import ./scoring { points_added }
@@ -22,12 +24,12 @@ spec fn neighbors_stable(game: Game) -> [Horse] { game.painters[game.seat_after(
 pub fn keep_hint(game: Game, at: Size) -> Hint {
   spec herd = game.painters[player].herd
   claim result.for_player == worth(game.painters[player].stable, herd[at])
-  claim result.for_neighbor == worth(neighbors_stable(game), as_handed_on(herd, at))
+  claim result.for_neighbor == worth(neighbors_stable(game), after_passes(herd, at, 1))
 
   view = game.view(player)
   Hint {
     for_player: worth(view.stables[0], view.herd[at]),
-    for_neighbor: worth(view.stables[1], as_handed_on(view.herd, at)),
+    for_neighbor: worth(view.stables[1], after_passes(view.herd, at, 1)),
   }
 }
 
@@ -47,30 +49,54 @@ pub fn points_if_back(game: Game, move: Move, at: Size) -> Int {
   spec painter = game.painters[player]
   claim result == worth(
     painter.stable + [painter.herd[move.keep]],
-    move.hand_on(painter.herd)[move.new_position(at)],
+    after_passes(move.hand_on(painter.herd), move.new_position(at), seats - 1),
   )
 
   view = game.view(player)
-  horse = move.hand_on(view.herd)[move.new_position(at)]
+  horse = after_passes(move.hand_on(view.herd), move.new_position(at), seats - 1)
   worth(view.stables[0] + [view.herd[move.keep]], horse)
 }
 
-// The horse at this position as the neighbor would get it, with no dapple that could be avoided.
-fn as_handed_on(herd: [Horse], at: Size) -> Horse {
-  require herd.size >= 2, at < herd.size
+// The dapples that the horse at this position gains, as one painter after another makes these
+// moves. It's none if one of them isn't allowed, or keeps the horse.
+spec fn dapples_gained(herd: [Horse], at: Int, moves: [Move]) -> Int? {
+  claim if result is some(count) { count >= 0 }
 
-  // The player is never told the worth of a horse that the neighbor can't get.
-  claim any move: Move { move.is_allowed(herd) and move.hands_on(herd, at, result) }
+  move = moves.first() else return 0
+  if not move.is_allowed(herd) or move.keep == at { return none }
+  later = try dapples_gained(
+    herd.without(move.keep),
+    if at < move.keep { at } else { at - 1 },
+    moves[1..],
+  )
+  if move.dapple == at { later + 1 } else { later }
+}
 
-  claim every move: Move {
-    if move.is_allowed(herd) and move.keep != at and move.dapple != at { result == herd[at] }
+// The horse at this position after so many passes, with no dapple that could be avoided.
+fn after_passes(herd: [Horse], at: Size, passes: Size) -> Horse {
+  require at < herd.size, 1 <= passes < herd.size
+
+  spec added = result.look.dapples - herd[at].look.dapples
+  claim result.name == herd[at].name, result.look.coat == herd[at].look.coat
+
+  // The player is never told the worth of a horse that can't arrive.
+  claim any moves: [Move] {
+    moves.size == passes and dapples_gained(herd, at, moves) == added
+  }
+
+  // Nor does a hint count a dapple that the painters needn't add.
+  claim every moves: [Move] {
+    if moves.size == passes and dapples_gained(herd, at, moves) is some(count) { count >= added }
+  }
+
+  prove dapples_gained(herd, at, sparing_moves(herd, at, passes)) is not none
+  prove every moves: [Move] {
+    if moves.size == herd.size - 1 and dapples_gained(herd, at, moves) is some(count) { count >= 1 }
+  } by {
+    last_horse_is_dappled(herd, at, moves)
   }
 
   // With two horses, the one that isn't kept has to take the dapple.
-  if herd.size == 2 { return Move { keep: 1 - at, dapple: at }.hand_on(herd)[0] }
-
-  // Otherwise there's one horse to keep, and another to take the dapple.
-  spec sparing = Move { keep: if at == 0 { 1 } else { 0 }, dapple: if at == 2 { 1 } else { 2 } }
-  prove sparing.is_allowed(herd) and sparing.hands_on(herd, at, herd[at])
-  herd[at]
+  horse = herd[at]
+  if herd.size == 2 { Horse { ..horse, look: horse.look.dappled() } } else { horse }
 }

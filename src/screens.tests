@@ -86,7 +86,8 @@ fn dapple_screen(referee: Referee, keep: Int) -> Text {
     text += "\n{letter(at)} {horse.name} {label(horse.look)} > {horse.look.dapples + 1}"
     text += " {effect(referee.stables[neighbor], horse)}"
     if herd.size > 4 {
-      text += " {effect(referee.stables[0] + [herd[keep]], horse)}"
+      returned = if herd.size == 5 { dappled(horse) } else { horse }
+      text += " {effect(referee.stables[0] + [herd[keep]], returned)}"
     }
   }
 
