@@ -14,8 +14,8 @@ None.
    press Enter after it's shown. No line but `quit` ends the game early.
 7. A rival remembers every herd that it has passed this round.
 8. The winner has the best score.
-9. The hints are true: each is what that horse would add to that stable, in a state in which it
-   could really get there.
+9. The hints are true: each, in every column and for every size of herd, is what that horse would
+   add to that stable, in a state in which it could really get there.
 10. A game that I take up again goes on exactly as if I'd never left, with everyone's memory intact.
 11. No line of the game is wider than 80 columns.
 

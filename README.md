@@ -13,8 +13,11 @@ neighbor or to perfect it for its return. The best stable after two rounds of te
 Type a horse's letter to keep it, and then the letter of the one to dapple. The move is shown, and
 Enter plays it. `c f` gives both letters, and is played at once.
 Beside each horse you see what it would add to your stable and to your neighbor's, as they stand now.
-With two horses left, the one that you don't keep has to take your dapple, so its points for your
-neighbor count that dapple.
+The other painters may choose to dapple a horse on its way, so a hint counts only the dapples that
+can't be avoided. With two horses left, the one that you don't keep has to take your dapple, so its
+points for your neighbor count that dapple. From a herd of five, the one horse that comes back has to
+gain a dapple on its way, so its points "if it comes back" count that one, both without your own
+dapple and with it.
 
 | Type | To |
 |-|-|
@@ -76,10 +79,11 @@ she passes to you.
   on its turn. Printing the options, reading the command line and dealing from the seed are only
   tested.
 - **Hints.** The points that are worked out for a horse are what it would add to the best score of
-  your stable, and of the one that you pass to. When you're choosing what to keep, the neighbor's are
-  for the horse as an allowed move would hand it on, and undappled if it can be. That each is shown
-  beside the right horse and in the right column is only tested, and so is which horses the dapple
-  question compares.
+  your stable, or of the one that you pass to. For every size of herd, they're for the horse in a
+  state in which allowed moves could bring it to that stable, with the fewest dapples that they
+  could. For the dapple question, the first of those moves is yours, with or without your dapple on
+  that horse. That each hint is shown beside the right horse and in the right column is only tested,
+  and so is which two moves the dapple question compares.
 
 The deck, the rivals' judgment and all that's printed are only tested. Whole games are compared with
 a plain model of the table, turn by turn: what each painter knows, and the hints, stables, teams,

@@ -96,7 +96,7 @@ fn after_passes(herd: [Horse], at: Size, passes: Size) -> Horse {
     last_horse_is_dappled(herd, at, moves)
   }
 
-  // With two horses, the one that isn't kept has to take the dapple.
+  // A horse that arrives alone was last in a herd of two, where it had to take the dapple.
   horse = herd[at]
-  if herd.size == 2 { Horse { ..horse, look: horse.look.dappled() } } else { horse }
+  if herd.size - passes == 1 { Horse { ..horse, look: horse.look.dappled() } } else { horse }
 }
