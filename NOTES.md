@@ -24,6 +24,8 @@ None.
 - All four painters move at once, so no rival sees your choice before it makes its own.
 - A choice with only one answer isn't asked: the dapple in a herd of two, and the last horse, which
   is kept with nothing painted.
+- Whenever the dapple question is shown for a herd of five, two lines above it say that the horse
+  that comes back has to gain a dapple, and that its points count it.
 - Painters who tie for the top score share the win.
 - Rare horses may also form pairs, larger matches and parades of their own coat, but not rainbows.
 - A horse can gain any number of dapples.

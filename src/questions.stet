@@ -76,7 +76,14 @@ pub fn ask_dapple(game: Game, keep: Size) -> Text {
     rows.push(row)
   }
 
-  "{columns(rows)}\n\nYou're keeping {kept.name}. Dapple which horse?"
+  note = if view.herd.size - seats == 1 {
+    "The horse that comes back has to gain a dapple on its way.\n"
+      + "The points if it comes back count that dapple.\n"
+  } else {
+    ""
+  }
+
+  "{columns(rows)}\n\n{note}You're keeping {kept.name}. Dapple which horse?"
 }
 
 // A move that keeps one horse, and leaves another undappled if it can be.

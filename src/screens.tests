@@ -91,6 +91,11 @@ fn dapple_screen(referee: Referee, keep: Int) -> Text {
     }
   }
 
+  if herd.size == 5 {
+    text += "\nThe horse that comes back has to gain a dapple on its way."
+    text += "\nThe points if it comes back count that dapple."
+  }
+
   "{text}\nYou're keeping {herd[keep].name}. Dapple which horse?"
 }
 
