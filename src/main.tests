@@ -149,6 +149,11 @@ test "the owner's transcripts are printed exactly" with scenarios {
       ("memory_after_resuming.txt", 7, " --moves cfabbada", "memory\nc\na\nd e\nquit\n"),
       ("narrow_grid.txt", 3, " --moves ababababababababababababababababab", "a b\n"),
       ("grid_that_fits.txt", 0, " --moves abababababababababababababab", ""),
+      ("five_troika.txt", 4, " --moves jdidaeacaf", "e\nquit\n"),
+      ("five_in_round_two.txt", 128, " --moves jbbcabgcedebdacabadabfedfcec", "e\nquit\n"),
+      ("five_with_gold.txt", 169, " --moves jihfhfbdcd", "a\nquit\n"),
+      ("six_five_four.txt", 7, " --moves cfababab", "a\nb c\na\nmemory\nback\nb\nc\n\na\nquit\n"),
+      ("six_horses.txt", 4, " --moves jdidaeac", "a\nquit\n"),
     )
     (_, transcript) =
       transcripts.first_where(((name, _)) => name == file) else panic("no such file")
