@@ -18,6 +18,11 @@ None.
    add to that stable, in a state in which it could really get there.
 10. A game that I take up again goes on exactly as if I'd never left, with everyone's memory intact.
 11. No line of the game is wider than 80 columns.
+12. The coach never peeks. Its advice and plans depend only on the stables, and on the herds that
+    I've held.
+13. Asking the coach changes nothing: my chosen horse or waiting move stays, and the game goes on as
+    if I hadn't asked.
+14. The coach's move is always allowed, and every number that it shows is true of the best grouping.
 
 ## Other rules
 - Every stable is face up. Where a dapple was painted stays secret until that horse is seen again.
@@ -35,7 +40,25 @@ None.
 - While a move waits for Enter, the commands work as ever, and so do the refusals of two letters.
   Any other line that isn't blank only repeats "Press Enter". At the other questions, an empty line
   is refused. Blanks that the input ends on, with no Enter, don't play the move.
-- `t` and `m` are short for `teams` and `memory`, and `help` and `?` mean `rules`.
+- `t` and `m` are short for `teams` and `memory`, and `help` and `?` mean `rules`. `advice` and
+  `plans` have no short forms.
+- `advice` shows the move that Otto would make in my seat, ties included, except that the coach
+  expects any horse that comes back to me alone to have gained its forced dapple. That goes for this
+  herd and for those that I've passed. The rivals don't expect it. Once I've chosen a horse, or a
+  move is waiting, the coach picks among the moves that keep that horse.
+- Advice leaves out "for +0", and any hint of the dappled horse that's "-" or wouldn't be shown at
+  the dapple question, so both with two horses left.
+- `plans` has a row for each horse in my herd, whatever I've chosen. A plan is a coat and dapples
+  that would add more to my stable after I kept that horse than it would now, and its points are what
+  it would add after. Gold 0 is left out, and so is a coat whose cards would then all be in stables.
+- A plan is marked if a horse that `memory` lists, or another of this herd, could come back as
+  exactly that, with one more dapple if it comes back alone and otherwise with none. None of a herd
+  of four or fewer in my hand comes back.
+- A row shows three plans at most, or "-". Most points come first, then marked ones, then coats in
+  the grid's order, then fewer dapples.
+- Between the final team sheets and the winner, a table shows each final score less the best score of
+  those same horses without the dapples that each painter added in either round. A game that's left
+  unfinished shows none of it.
 - `quit` has to be typed in full. `q` is the key next to `a`, so it only says how to leave.
 - The end of the input is the same as `quit`: no scores are printed, and the exit code is 0. A wrong
   option, or input that can't be read, exits with 2. Output that can't be written exits with 101,
