@@ -26,6 +26,25 @@ test "a remembered horse is crossed off once it's in a stable, even if it was da
   expect forecast.expected_back(view) == looks("bay 0, chestnut 2")
 }
 
+test "the forced dapple is only counted on a horse that comes back alone" {
+  var forecast = Forecast(collectors(), counts_forced_dapple: true)
+  (herd, expected) = each(
+    ("black 0, gray 0, bay 0", ""),
+    ("black 0, chestnut 2, gray 0, bay 0", "chestnut 3"),
+    ("black 0, chestnut 2, gray 0, bay 0, bay 5", "chestnut 2, bay 5"),
+  )
+  expect forecast.survivors(looks(herd)) == looks(expected)
+}
+
+test "a remembered horse that comes back alone gains one dapple, wherever its herd is now" {
+  herd = named("bay 0, gray 0, black 0, chestnut 2", "Passed")
+  turns_since = each(0..3)
+  var view = View { ..collectors(), passed: [herd] + List.filled(turns_since, List<Horse>()) }
+  for at in 0..turns_since { view.stables[at + 1].push(herd[at]) }
+  var forecast = Forecast(view, counts_forced_dapple: true)
+  expect forecast.expected_back(view) == looks("chestnut 3")
+}
+
 test "a herd that has already come back isn't expected again" {
   view = View { ..collectors(), passed: [named("bay 1, bay 2, bay 3, bay 4, bay 5"), [], [], []] }
   var forecast = Forecast(view)

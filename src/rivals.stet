@@ -19,10 +19,15 @@ pub fn Rival.choose(self, view: View) -> Move uses nothing {
 
   claim result.is_allowed(view.herd)
 
-  var forecast = Forecast(view)
+  @best_of(allowed_moves(view.herd), view, Forecast(view))
+}
+
+// The one of these moves that the rival likes most, if it goes by this forecast.
+pub fn Rival.best_of(self, moves: [Move], view: View, take forecast: Forecast) -> Move {
+  claim moves.has(result)
+
   var now = Appraiser(looks_of(view.stables[0]), forecast.expected_back(view))
   var after_keeping = view.herd.map(horse => Appraiser(looks_of(view.stables[0] + [horse])))
-  moves = allowed_moves(view.herd)
   merits = moves.map(move => {
     handed_on = looks_of(move.hand_on(view.herd))
     now.worth(view.herd[move.keep].look)
@@ -32,5 +37,5 @@ pub fn Rival.choose(self, view: View) -> Move uses nothing {
 
   // Names are shuffled, so breaking ties by them doesn't send every rival after the same coat.
   ranks = List.filled_by(moves.size, at => (merits[at], view.herd[moves[at].keep].name[..]))
-  moves[ranks.find_max_by(rank => rank) else panic("a herd always allows a move")]
+  moves[ranks.find_max_by(rank => rank) else panic("there is a move to choose")]
 }
