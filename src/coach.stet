@@ -1,8 +1,12 @@
 // Advises the player on a move.
 import ./forecast { Forecast }
-import ./game { View }
+import ./game { Game, View }
+import ./hints { keep_hint }
 import ./moves { Move, allowed_moves }
+import ./questions { dapple_headings, dapple_hints }
+import ./replies { letter }
 import ./rivals { Rival }
+import ./standings { player }
 
 // Otto's move in the player's seat, among those that keep any horse that's been chosen. Unlike
 // Otto, the coach knows that a horse that comes back alone has to gain a dapple.
@@ -12,4 +16,32 @@ pub fn advised_move(view: View, kept: Size?) -> Move uses nothing {
 
   moves = allowed_moves(view.herd).filter(move => kept is none or kept == move.keep)
   Rival.otto.best_of(moves, view, Forecast(view, counts_forced_dapple: true))
+}
+
+// The coach's move, with the hints that the questions show for it.
+pub fn advice(game: Game, kept: Size?) -> Text uses nothing {
+  view = game.view(player)
+  Move { keep, dapple: some(dapple) } = advised_move(view, kept) else {
+    panic("the last horse is never asked about")
+  }
+
+  horse = view.herd[keep]
+  painted = view.herd[dapple]
+  points = keep_hint(game, keep).for_player
+  subject = if kept is none { "The coach" } else { "With {horse.name} kept, the coach" }
+  var lines: List<Text> = [
+    "{subject} would play {letter(keep)} {letter(dapple)}.",
+    "  Keep {horse.name} ({horse.look.label()}){if points > 0 { " for +{points}" } else { "" }}.",
+    "  Dapple {painted.name} (to {painted.look.dappled().label()}).",
+  ]
+
+  // With two horses left, there's no dapple question.
+  if view.herd.size > 2 {
+    headings = dapple_headings(game)
+    for column, hint in dapple_hints(game, keep, dapple) {
+      if hint != "-" { lines.push("    {headings[column]}: {hint}") }
+    }
+  }
+
+  lines.join("\n")
 }

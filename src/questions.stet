@@ -55,25 +55,11 @@ pub fn ask_keep(game: Game) -> Text {
 pub fn ask_dapple(game: Game, keep: Size) -> Text {
   view = game.view(player)
   kept = view.herd[keep]
-  var rows: List<List<Text>> = [["", "horse", "", "for {neighbor_name(game)}"]]
-  if comes_back(view.herd) { rows[0].push("if it comes back") }
+  var rows: List<List<Text>> = [["", "horse", ""] + dapple_headings(game)]
   for at, horse in view.herd {
     if at == keep { continue }
-    sparing = sparing_move(view.herd, keep, at)
-    dappling = Move { keep, dapple: at }
-    var row: List<Text> = [
-      "{letter(at)}",
-      horse.name,
-      "{horse.look.label()} > {horse.look.dapples + 1}",
-      effect_of_dapple(points_if_passed(game, sparing, at), points_if_passed(game, dappling, at)),
-    ]
-    if comes_back(view.herd) {
-      row.push(
-        effect_of_dapple(points_if_back(game, sparing, at), points_if_back(game, dappling, at))
-      )
-    }
-
-    rows.push(row)
+    change = "{horse.look.label()} > {horse.look.dapples + 1}"
+    rows.push(["{letter(at)}", horse.name, change] + dapple_hints(game, keep, at))
   }
 
   note = if view.herd.size - seats == 1 {
@@ -84,6 +70,30 @@ pub fn ask_dapple(game: Game, keep: Size) -> Text {
   }
 
   "{columns(rows)}\n\n{note}You're keeping {kept.name}. Dapple which horse?"
+}
+
+// The columns of hints at the dapple question.
+pub fn dapple_headings(game: Game) -> List<Text> {
+  var headings: List<Text> = ["for {neighbor_name(game)}"]
+  if comes_back(game.painters[player].herd) { headings.push("if it comes back") }
+  headings
+}
+
+// What a dapple on the horse at this position would do, for each of those columns.
+pub fn dapple_hints(game: Game, keep: Size, at: Size) -> List<Text> {
+  herd = game.painters[player].herd
+  sparing = sparing_move(herd, keep, at)
+  dappling = Move { keep, dapple: at }
+  var effects: List<Text> = [
+    effect_of_dapple(points_if_passed(game, sparing, at), points_if_passed(game, dappling, at)),
+  ]
+  if comes_back(herd) {
+    effects.push(
+      effect_of_dapple(points_if_back(game, sparing, at), points_if_back(game, dappling, at))
+    )
+  }
+
+  effects
 }
 
 // A move that keeps one horse, and leaves another undappled if it can be.

@@ -2,7 +2,7 @@
 import ./horses { Horse }
 import ./moves { Move }
 
-pub type Command = rules | teams | memory | back | quit
+pub type Command = advice | rules | teams | memory | back | quit
 
 pub table Mistake | advice: Str {
   not_understood  | "Type a horse's letter, or one of: rules, teams, memory, back, quit."
@@ -23,6 +23,15 @@ pub spec fn Choice.is_allowed(self, herd: [Horse]) -> Bool {
     :nothing => true
     :keeping(keep) => keep < herd.size
     :waiting(move) => move.is_allowed(herd)
+  }
+}
+
+// The position of the horse that the player has chosen to keep.
+pub fn Choice.kept(self) -> Size? {
+  match self {
+    :nothing => none
+    :keeping(keep) => keep
+    :waiting(move) => move.keep
   }
 }
 

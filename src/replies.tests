@@ -26,6 +26,8 @@ test reply {
   "ca", :nothing        => :mistake(:not_understood)
   "t", :nothing         => :command(:teams)
   "m", :nothing         => :command(:memory)
+  "ADVICE", :nothing    => :command(:advice)
+  "advise", :nothing    => :mistake(:not_understood)
   "q", :nothing         => :mistake(:short_quit)
   "Q", :keeping(1)      => :mistake(:short_quit)
   "q b", :nothing       => :mistake(:no_such_horse)
@@ -35,25 +37,26 @@ test reply {
 fn reply_while_waiting(line: Str) -> Reply { reply(line, :waiting(Move { keep: 1, dapple: 2 })) }
 
 test reply_while_waiting {
-  ""      => :play(Move { keep: 1, dapple: 2 })
-  " \t "  => :play(Move { keep: 1, dapple: 2 })
-  "C,a"   => :play(Move { keep: 2, dapple: 0 })
-  "a a"   => :mistake(:same_horse)
-  "a d"   => :mistake(:no_such_horse)
-  "back"  => :command(:back)
-  "t"     => :command(:teams)
-  "m"     => :command(:memory)
-  "?"     => :command(:rules)
-  "quit"  => :command(:quit)
-  "q"     => :mistake(:short_quit)
-  "a"     => :mistake(:not_confirmed)
-  "b"     => :mistake(:not_confirmed)
-  "z"     => :mistake(:not_confirmed)
-  ","     => :mistake(:not_confirmed)
-  "ca"    => :mistake(:not_confirmed)
-  "1 2"   => :mistake(:not_confirmed)
-  "a b c" => :mistake(:not_confirmed)
-  "yes"   => :mistake(:not_confirmed)
+  ""       => :play(Move { keep: 1, dapple: 2 })
+  " \t "   => :play(Move { keep: 1, dapple: 2 })
+  "C,a"    => :play(Move { keep: 2, dapple: 0 })
+  "a a"    => :mistake(:same_horse)
+  "a d"    => :mistake(:no_such_horse)
+  "back"   => :command(:back)
+  "t"      => :command(:teams)
+  "m"      => :command(:memory)
+  "?"      => :command(:rules)
+  "advice" => :command(:advice)
+  "quit"   => :command(:quit)
+  "q"      => :mistake(:short_quit)
+  "a"      => :mistake(:not_confirmed)
+  "b"      => :mistake(:not_confirmed)
+  "z"      => :mistake(:not_confirmed)
+  ","      => :mistake(:not_confirmed)
+  "ca"     => :mistake(:not_confirmed)
+  "1 2"    => :mistake(:not_confirmed)
+  "a b c"  => :mistake(:not_confirmed)
+  "yes"    => :mistake(:not_confirmed)
 }
 
 test "with two horses, one letter chooses a whole move, which waits" {

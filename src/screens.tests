@@ -1,5 +1,6 @@
 // Plays whole games, and compares what's printed with what the referee knows.
 import random
+import ./coach { advised_move }
 import ./deck
 import ./helpers { best_points, looks, model_grid, model_team_points }
 import ./horses { Horse, Look }
@@ -120,6 +121,27 @@ fn memory_screen(referee: Referee) -> Text {
   if lines.is_empty() { "No herd that you've passed is on its way back." } else { lines.join("\n") }
 }
 
+fn advice_screen(referee: Referee, kept: Size?) -> Text {
+  herd = referee.herds[0]
+  Move { keep, dapple: some(dapple) } = advised_move(referee.view(0), kept) else panic("no dapple")
+  var text = if kept is some(at) { "With {herd[at].name} kept, the coach" } else { "The coach" }
+  text += " would play {letter(keep)} {letter(dapple)}."
+  points = added(referee.stables[0], herd[keep])
+  text += "\nKeep {herd[keep].name} ({label(herd[keep].look)}) for +{points}."
+  text += "\nDapple {herd[dapple].name} (to {label(dappled(herd[dapple]).look)})."
+  if herd.size > 2 {
+    neighbor = referee.neighbor(0)
+    text += "\nfor {painters[neighbor]}: {effect(referee.stables[neighbor], herd[dapple])}"
+  }
+
+  if herd.size > 4 {
+    returned = if herd.size == 5 { dappled(herd[dapple]) } else { herd[dapple] }
+    text += "\nif it comes back: {effect(referee.stables[0] + [herd[keep]], returned)}"
+  }
+
+  text.replace(" for +0.", ".").lines().filter(line => not line.ends_with(": -")).join("\n")
+}
+
 fn heading(referee: Referee) -> Text {
   kept = referee.stables[0].size
   "=== Round {kept / 10 + 1} of 2, turn {kept % 10 + 1} of 10 ==="
@@ -180,8 +202,15 @@ fn after_news(session: Session, referee: Referee) -> Text {
 }
 
 // Each of these commands shows what it's asked for, and then repeats the question.
-fn expect_commands(edit session: Session, referee: Referee, rules: Str, question: Str) {
+fn expect_commands(
+  edit session: Session,
+  referee: Referee,
+  rules: Str,
+  kept: Size?,
+  question: Str,
+) {
   sheets = checked_sheets(session, referee)
+  expect squeezed(session.answer("advice")) == "{advice_screen(referee, kept)}\n{question}"
   expect squeezed(session.answer("teams")) == "{sheets}\n{question}"
   expect squeezed(session.answer("memory")) == "{memory_screen(referee)}\n{question}"
   expect squeezed(session.answer("rules")) == "{rules}\n{question}"
@@ -209,12 +238,12 @@ test "all game long, every screen is true" {
   expect squeezed(session.opening()) == "{rules}\n{heading(referee)}\n{keep_screen(referee)}"
   while rng.choice(allowed_moves(referee.herds[0])) is some(move) {
     Move { keep, dapple: some(dapple) } = move else panic("the last horse is never asked about")
-    expect_commands(edit session, referee, rules, keep_screen(referee))
+    expect_commands(edit session, referee, rules, none, keep_screen(referee))
     if referee.herds[0].size > 2 {
       expect squeezed(session.answer(letter(keep))) == dapple_screen(referee, keep)
       expect squeezed(session.answer("back")) == keep_screen(referee)
       _ = session.answer(letter(keep))
-      expect_commands(edit session, referee, rules, dapple_screen(referee, keep))
+      expect_commands(edit session, referee, rules, keep, dapple_screen(referee, keep))
     }
 
     target = referee.herds[0][dapple]
@@ -222,7 +251,7 @@ test "all game long, every screen is true" {
     last_letter = letter(if referee.herds[0].size > 2 { dapple } else { keep })
     expect session.answer(last_letter) == "\n{question}"
     expect session.answer(last_letter) == press_enter
-    expect_commands(edit session, referee, rules, question)
+    expect_commands(edit session, referee, rules, keep, question)
 
     painted.push(target.name)
     kept_before = referee.stables[0].size

@@ -1,4 +1,5 @@
 // One sitting at the table. It takes the player's lines, and returns the text to print.
+import ./coach { advice }
 import ./game { Game, Seat, herd_size, seats, was_painted, was_played }
 import ./horses { Horse, looks_of }
 import ./moves { Move }
@@ -172,6 +173,7 @@ pub fn Session.answer(edit self, line: [u8]) -> Text {
       @chosen = :nothing
       "\n{@question()}"
     }
+    :command(:advice) => "\n{advice(@game, @chosen.kept())}\n\n{@question()}"
     :command(:rules) => "\n{rules()}\n\n{@question()}"
     :command(:teams) => "\n{team_sheets(@game)}\n\n{@question()}"
     :command(:memory) => "\n{herds_on_the_way(@game)}\n\n{@question()}"

@@ -1,5 +1,6 @@
 // No line of the game is wider than 80 columns.
 import random
+import ./coach { advice }
 import ./deck
 import ./game { Game, seats }
 import ./helpers { lines_too_wide, model_grid }
@@ -60,6 +61,7 @@ test "the questions fit with the longest name and coat, and the most dapples" {
       ask_to_confirm(game, Move { keep: 0, dapple: last }),
       ask_to_confirm(game, Move { keep: last, dapple: 0 }),
       herds_on_the_way(game),
+      advice(game, 0),
     ] {
       expect lines_too_wide(screen) == []
     }
@@ -77,7 +79,19 @@ test "every answer of a whole game fits" (seed: u32) {
   while rng.choice(allowed_moves(session.game.painters[player].herd)) is some(move) {
     keep = "{letter(move.keep)}"
     dapple = "{letter(move.dapple else panic("the last horse is never asked about"))}"
-    for line in ["", "z", "q", "a a", "teams", "memory", keep, dapple, "z", "{keep} {dapple}"] {
+    for line in [
+      "",
+      "z",
+      "q",
+      "a a",
+      "teams",
+      "memory",
+      "advice",
+      keep,
+      dapple,
+      "z",
+      "{keep} {dapple}",
+    ] {
       expect lines_too_wide(session.answer(line)) == []
     }
   }
