@@ -20,6 +20,13 @@ fn printed_dapples(coat: Coat) -> List<Size> {
   }
 }
 
+pub fn card_count(coat: Coat) -> Size { printed_dapples(coat).size }
+
+// No horse of this coat ever has fewer.
+pub fn fewest_dapples(coat: Coat) -> Size {
+  printed_dapples(coat).min() else panic("every coat has cards")
+}
+
 pub fn shuffled(seed: Int) -> List<Horse> {
   var looks =
     Coat.all.flat_map(coat => printed_dapples(coat).map(dapples => Look { coat, dapples }))

@@ -73,7 +73,7 @@ spec fn dapples_gained(herd: [Horse], at: Int, moves: [Move]) -> Int? {
 }
 
 // The horse at this position after so many passes, with no dapple that could be avoided.
-fn after_passes(herd: [Horse], at: Size, passes: Size) -> Horse {
+pub fn after_passes(herd: [Horse], at: Size, passes: Size) -> Horse {
   require at < herd.size, 1 <= passes < herd.size
 
   spec added = result.look.dapples - herd[at].look.dapples

@@ -15,7 +15,7 @@ pub fn turn_heading(game: Game) -> Text {
 }
 
 // A herd comes back if it still has a horse once each of the four painters has kept one.
-fn comes_back(herd: [Horse]) -> Bool { herd.size > seats }
+pub fn comes_back(herd: [Horse]) -> Bool { herd.size > seats }
 
 fn neighbor_name(game: Game) -> Text { painter_name(game.seat_after(player, 1)) }
 

@@ -12,16 +12,21 @@ pub fn change_since_passed(horse: Horse, view: View) -> Text {
   if added == 0 { "as you left it" } else { "gained {added.with_noun("dapple")}" }
 }
 
+// What's left of the herd that the player passed so many turns ago, unless it won't come back.
+pub fn listed_in_memory(view: View, passes: Size) -> List<Horse>? {
+  herd = try view.passed.get(view.passed.size - passes)
+  if herd.size < seats { none } else { not_yet_kept(herd, view) }
+}
+
 // Lists the passed herds that will come back, soonest first, as the player last saw them.
 pub fn herds_on_the_way(game: Game) -> Text {
   view = game.view(player)
   var sections = List<Text>()
   for passes in reverse 1..seats {
-    herd = view.passed.get(view.passed.size - passes) else continue
-    if herd.size < seats { continue }
+    herd = listed_in_memory(view, passes) else continue
     holder = painter_name(game.seat_after(player, passes))
     heading = "With {holder}, and back in {(seats - passes).with_noun("turn")}. As you left them:"
-    rows = not_yet_kept(herd, view).map(horse => row(horse))
+    rows = herd.map(horse => row(horse))
     sections.push("{heading}\n{columns(rows)}")
   }
 
