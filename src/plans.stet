@@ -5,12 +5,30 @@ import ./hints { after_passes }
 import ./horses { Coat, Horse, Look, looks_of }
 import ./questions { comes_back }
 import ./recollection { listed_in_memory }
+import ./replies { letter }
 import ./scoring { points_added }
+import ./standings { columns }
 
 // A horse to look for, and what it would add to the player's stable.
 data Plan { look: Look, points: Int, is_marked: Bool }
 
 const plans_shown = 3
+
+pub fn plans_table(view: View) -> Text uses nothing {
+  var rows: List<List<Text>> = [["", "horse", "", "would set up"]]
+  for at, horse in view.herd {
+    plans = best_plans(view, at).map(plan => plan.label())
+    shown = if plans.is_empty() { "-" } else { plans.join(", ") }
+    rows.push(["{letter(at)}", horse.name, horse.look.label(), shown])
+  }
+
+  "{columns(rows)}\n\nEach is a horse to look for, and what it would then add.\n"
+    + "A ! marks one that you've seen, and that could come back to you."
+}
+
+fn Plan.label(self) -> Text {
+  "{@look.label()} +{@points}{if @is_marked { "!" } else { "" }}"
+}
 
 // The best plans that keeping the horse at this position would set up.
 fn best_plans(view: View, keep: Size) -> List<Plan> {

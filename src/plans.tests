@@ -1,15 +1,11 @@
-import ./helpers { looks, named }
+import ./helpers { lines_too_wide, looks, named }
 
 fn view_of(herd: Str, own: Str = "") -> View {
   View { herd: named(herd), passed: [], stables: [named(own, "Own"), [], [], []] }
 }
 
 // The plans for the first horse of the herd.
-fn plans_of(view: View) -> Text {
-  best_plans(view, 0)
-    .map(plan => "{plan.look.label()} +{plan.points}{if plan.is_marked { "!" } else { "" }}")
-    .join(", ")
-}
+fn plans_of(view: View) -> Text { best_plans(view, 0).map(plan => plan.label()).join(", ") }
 
 fn set_up_by(horse: Str, own: Str) -> Text { plans_of(view_of(horse, own)) }
 
@@ -74,4 +70,12 @@ test "a remembered horse that has been kept since marks nothing" {
 test "among plans with equal points, a marked one comes first" {
   view = view_of("bay 2, bay 4, gray 0, gray 0, gray 0, gray 0", "bay 3")
   expect plans_of(view) == "bay 4 +7!, bay 1 +7, bay 2 +4"
+}
+
+test "a row fits with the longest name and coat, and two digits in every number" {
+  label = Plan { look: looks("chestnut 13")[0], points: 15, is_marked: true }.label()
+  horse = Horse { name: "Thistle", look: looks("chestnut 12")[0] }
+  row = plans_table(View { ..view_of(""), herd: [horse] }).lines()[1]
+  expect row == "  a  Thistle  chestnut 12  chestnut 12 +4"
+  expect lines_too_wide(row.replace("chestnut 12 +4", "{label}, {label}, {label}")) == []
 }

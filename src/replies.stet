@@ -2,10 +2,10 @@
 import ./horses { Horse }
 import ./moves { Move }
 
-pub type Command = advice | rules | teams | memory | back | quit
+pub type Command = advice | plans | rules | teams | memory | back | quit
 
 pub table Mistake | advice: Str {
-  not_understood  | "Type a horse's letter, or one of: rules, teams, memory, back, quit."
+  not_understood  | "Type a letter, or one of: advice, plans, rules, teams, memory, back, quit."
   no_such_horse   | "No horse in this herd has that letter."
   same_horse      | "The dapple has to go on a horse that you pass, and not on the one you keep."
   short_quit      | "To leave the game, type quit in full."

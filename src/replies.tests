@@ -6,32 +6,34 @@ fn reply(line: Str, chosen: Choice) -> Reply {
 }
 
 test reply {
-  "a c", :nothing       => :play(Move { keep: 0, dapple: 2 })
-  "C A", :nothing       => :play(Move { keep: 2, dapple: 0 })
-  " b, a ", :nothing    => :play(Move { keep: 1, dapple: 0 })
-  "b", :nothing         => :choose(:keeping(1))
-  "c", :keeping(1)      => :choose(:waiting(Move { keep: 1, dapple: 2 }))
-  "a c", :keeping(1)    => :play(Move { keep: 0, dapple: 2 })
-  "b", :keeping(1)      => :mistake(:same_horse)
-  "a a", :nothing       => :mistake(:same_horse)
-  "d", :nothing         => :mistake(:no_such_horse)
-  "a d", :nothing       => :mistake(:no_such_horse)
-  "", :nothing          => :mistake(:not_understood)
-  "", :keeping(1)       => :mistake(:not_understood)
-  "1 2", :nothing       => :mistake(:not_understood)
-  "a b c", :nothing     => :mistake(:not_understood)
-  "é", :nothing         => :mistake(:not_understood)
-  "Help", :nothing      => :command(:rules)
-  "back", :keeping(1)   => :command(:back)
-  "ca", :nothing        => :mistake(:not_understood)
-  "t", :nothing         => :command(:teams)
-  "m", :nothing         => :command(:memory)
-  "ADVICE", :nothing    => :command(:advice)
-  "advise", :nothing    => :mistake(:not_understood)
-  "q", :nothing         => :mistake(:short_quit)
-  "Q", :keeping(1)      => :mistake(:short_quit)
-  "q b", :nothing       => :mistake(:no_such_horse)
-  " Quit ", :keeping(1) => :command(:quit)
+  "a c", :nothing        => :play(Move { keep: 0, dapple: 2 })
+  "C A", :nothing        => :play(Move { keep: 2, dapple: 0 })
+  " b, a ", :nothing     => :play(Move { keep: 1, dapple: 0 })
+  "b", :nothing          => :choose(:keeping(1))
+  "c", :keeping(1)       => :choose(:waiting(Move { keep: 1, dapple: 2 }))
+  "a c", :keeping(1)     => :play(Move { keep: 0, dapple: 2 })
+  "b", :keeping(1)       => :mistake(:same_horse)
+  "a a", :nothing        => :mistake(:same_horse)
+  "d", :nothing          => :mistake(:no_such_horse)
+  "a d", :nothing        => :mistake(:no_such_horse)
+  "", :nothing           => :mistake(:not_understood)
+  "", :keeping(1)        => :mistake(:not_understood)
+  "1 2", :nothing        => :mistake(:not_understood)
+  "a b c", :nothing      => :mistake(:not_understood)
+  "é", :nothing          => :mistake(:not_understood)
+  "Help", :nothing       => :command(:rules)
+  "back", :keeping(1)    => :command(:back)
+  "ca", :nothing         => :mistake(:not_understood)
+  "t", :nothing          => :command(:teams)
+  "m", :nothing          => :command(:memory)
+  "ADVICE", :nothing     => :command(:advice)
+  "advise", :nothing     => :mistake(:not_understood)
+  " Plans ", :keeping(1) => :command(:plans)
+  "p", :nothing          => :mistake(:no_such_horse)
+  "q", :nothing          => :mistake(:short_quit)
+  "Q", :keeping(1)       => :mistake(:short_quit)
+  "q b", :nothing        => :mistake(:no_such_horse)
+  " Quit ", :keeping(1)  => :command(:quit)
 }
 
 fn reply_while_waiting(line: Str) -> Reply { reply(line, :waiting(Move { keep: 1, dapple: 2 })) }
@@ -47,6 +49,7 @@ test reply_while_waiting {
   "m"      => :command(:memory)
   "?"      => :command(:rules)
   "advice" => :command(:advice)
+  "plans"  => :command(:plans)
   "quit"   => :command(:quit)
   "q"      => :mistake(:short_quit)
   "a"      => :mistake(:not_confirmed)

@@ -17,3 +17,4 @@ and your best grouping is found for you.
 There are two rounds of ten turns, and you keep your stable between them.
 Type a letter to keep that horse, or "c f" to keep c and dapple f in one go.
 You can also type rules, teams, memory (the herds you passed), back or quit.
+For help with a move, type advice or plans.

@@ -3,7 +3,7 @@ import random
 import ./coach { advised_move }
 import ./deck
 import ./helpers { best_points, looks, model_grid, model_team_points }
-import ./horses { Horse, Look }
+import ./horses { Coat, Horse, Look }
 import ./moves { Move, allowed_moves }
 import ./referee { Referee }
 import ./session { Session }
@@ -142,6 +142,56 @@ fn advice_screen(referee: Referee, kept: Size?) -> Text {
   text.replace(" for +0.", ".").lines().filter(line => not line.ends_with(": -")).join("\n")
 }
 
+// How each horse that the player has seen could come back, if it kept the one at this position.
+fn seen_coming_back(referee: Referee, keep: Int) -> List<Look> {
+  var herd = referee.herds[0], seen = List<Look>()
+  herd.remove(keep)
+  for at, holder in [referee.neighbor(2), 2, referee.neighbor(0), 0] {
+    remembered = referee.herds[holder].filter_map(horse => as_left(referee, horse))
+    returning = (if holder == 0 { referee.herds[0].size } else { remembered.size }) - (at + 1)
+    for horse in if holder == 0 { herd } else { remembered } {
+      if returning == 1 { seen.push(dappled(horse).look) }
+      if returning > 1 { seen.push(horse.look) }
+    }
+  }
+
+  seen
+}
+
+// Tries every coat, with more dapples than any horse can have.
+fn plans_cell(referee: Referee, keep: Int) -> Text {
+  now = referee.stables[0]
+  after = now + [referee.herds[0][keep]]
+  stabled = after + referee.stables[1] + referee.stables[2] + referee.stables[3]
+  seen = seen_coming_back(referee, keep)
+  var plans = List<(Int, Bool, Text)>()
+  for coat in Coat.all {
+    cards = if coat is :pearl | :gold { 4 } else { 18 }
+    if stabled.count(horse => horse.look.coat == coat) == cards { continue }
+    for dapples in 0..15 {
+      horse = Horse { name: "Wanted", look: Look { coat, dapples } }
+      points = added(after, horse)
+      if points <= added(now, horse) or label(horse.look) == "gold 0" { continue }
+      mark = if seen.has(horse.look) { "!" } else { "" }
+      plans.push((-points, mark.is_empty(), "{label(horse.look)} +{points}{mark}"))
+    }
+  }
+
+  shown = plans.sorted_by(plan => (plan.0, plan.1)).first_items(3).map(plan => plan.2)
+  if shown.is_empty() { "-" } else { shown.join(", ") }
+}
+
+fn plans_screen(referee: Referee) -> Text {
+  var text = "horse would set up"
+  for at, horse in referee.herds[0] {
+    text += "\n{letter(at)} {horse.name} {label(horse.look)} {plans_cell(referee, at)}"
+  }
+
+  text
+    + "\nEach is a horse to look for, and what it would then add."
+    + "\nA ! marks one that you've seen, and that could come back to you."
+}
+
 fn heading(referee: Referee) -> Text {
   kept = referee.stables[0].size
   "=== Round {kept / 10 + 1} of 2, turn {kept % 10 + 1} of 10 ==="
@@ -211,6 +261,7 @@ fn expect_commands(
 ) {
   sheets = checked_sheets(session, referee)
   expect squeezed(session.answer("advice")) == "{advice_screen(referee, kept)}\n{question}"
+  expect squeezed(session.answer("plans")) == "{plans_screen(referee)}\n{question}"
   expect squeezed(session.answer("teams")) == "{sheets}\n{question}"
   expect squeezed(session.answer("memory")) == "{memory_screen(referee)}\n{question}"
   expect squeezed(session.answer("rules")) == "{rules}\n{question}"

@@ -3,6 +3,7 @@ import ./coach { advice }
 import ./game { Game, Seat, herd_size, seats, was_painted, was_played }
 import ./horses { Horse, looks_of }
 import ./moves { Move }
+import ./plans { plans_table }
 import ./questions { ask_dapple, ask_keep, ask_to_confirm, turn_heading }
 import ./recollection { herds_on_the_way }
 import ./replies { Choice }
@@ -174,6 +175,7 @@ pub fn Session.answer(edit self, line: [u8]) -> Text {
       "\n{@question()}"
     }
     :command(:advice) => "\n{advice(@game, @chosen.kept())}\n\n{@question()}"
+    :command(:plans) => "\n{plans_table(@game.view(player))}\n\n{@question()}"
     :command(:rules) => "\n{rules()}\n\n{@question()}"
     :command(:teams) => "\n{team_sheets(@game)}\n\n{@question()}"
     :command(:memory) => "\n{herds_on_the_way(@game)}\n\n{@question()}"

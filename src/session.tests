@@ -15,6 +15,7 @@ test "a move in three steps is the same as in one, whatever slips come between" 
   for line in [
     "", "z", "q", "a", "back", "rules", "c", "c", "k", "q", "teams", "memory", "e e", "3",
     "b", "b", "back", "", "c", "f", "a", "z", "q", "e e", "a k", "rules", "teams", "memory", "3",
+    "advice", "plans",
   ] {
     _ = halting.answer(line)
     expect not halting.is_finished()

@@ -79,19 +79,11 @@ test "every answer of a whole game fits" (seed: u32) {
   while rng.choice(allowed_moves(session.game.painters[player].herd)) is some(move) {
     keep = "{letter(move.keep)}"
     dapple = "{letter(move.dapple else panic("the last horse is never asked about"))}"
-    for line in [
-      "",
-      "z",
-      "q",
-      "a a",
-      "teams",
-      "memory",
-      "advice",
-      keep,
-      dapple,
-      "z",
-      "{keep} {dapple}",
-    ] {
+    for command in ["teams", "memory", "advice", "plans"] {
+      expect lines_too_wide(session.answer(command)) == []
+    }
+
+    for line in ["", "z", "q", "a a", keep, dapple, "z", "{keep} {dapple}"] {
       expect lines_too_wide(session.answer(line)) == []
     }
   }

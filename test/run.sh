@@ -23,7 +23,7 @@ test "$(wc -l < deals)" -gt 1
 # A 10 MB line and one that isn't text are only mistakes.
 { head -c 10000000 /dev/zero | tr '\0' a; printf '\n\377\376\n'; cat moves; } > noisy
 "$PROGRAM" --seed "$seed" < noisy > third
-grep -v "^Type a horse's letter" third | cmp - first
+grep -v "^Type a letter, or one of" third | cmp - first
 
 # The options that are printed on leaving take the game up again, even if no seed was given.
 head -n 17 moves | "$PROGRAM" > left
