@@ -9,6 +9,8 @@ pub data Referee {
   herds: List<List<Horse>> = [[], [], [], []],
   stables: List<List<Horse>> = [[], [], [], []],
   handed_on: List<(Int, List<Horse>)> = [],  // Each herd passed this round, and the seat it left.
+  // For each dapple of the game, its painter's seat and its horse.
+  dappled: List<(Int, Text)> = [],
 }
 
 pub fn Referee.new(deck: [Horse]) -> Referee {
@@ -56,7 +58,11 @@ fn Referee.play_turn(edit self, players_move: Move) {
   held = @herds
   for seat, move in moves {
     var herd = held[seat]
-    if move.dapple is some(at) { herd[at].look.dapples += 1 }
+    if move.dapple is some(at) {
+      herd[at].look.dapples += 1
+      @dappled.push((seat, herd[at].name))
+    }
+
     @stables[seat].push(herd.remove(move.keep))
     @handed_on.push((seat, herd))
     @herds[@neighbor(seat)] = herd

@@ -239,6 +239,26 @@ fn checked_sheets(session: Session, referee: Referee) -> Text {
   squeezed(text)
 }
 
+// Takes each painter's dapples off again, one at a time.
+fn dapples_screen(referee: Referee) -> Text {
+  var text = "What each painter's dapples did to each score:\npainted by You Mabel Otto Wren"
+  for seat, painter in painters {
+    text += "\n{painter}"
+    for stable in referee.stables {
+      var bare = copy stable
+      for (by, name) in referee.dappled {
+        at = bare.find_where(horse => horse.name == name) else continue
+        if by == seat { bare[at].look.dapples -= 1 }
+      }
+
+      points = best_points(stable) - best_points(bare)
+      text += " {["-", "", "+"][points.sign() + 1]}{points.abs()}"
+    }
+  }
+
+  text
+}
+
 // All that follows the news of a move.
 fn after_news(session: Session, referee: Referee) -> Text {
   sheets = checked_sheets(session, referee)
@@ -246,7 +266,7 @@ fn after_news(session: Session, referee: Referee) -> Text {
   match referee.stables[0].size {
     10 => "=== After round 1 ===\n{sheets}\n"
       + "Fresh herds are dealt, and they go around the other way.\n{next_turn}"
-    20 => "=== Final scores ===\n{sheets}\n{verdict(session.game)}"
+    20 => "=== Final scores ===\n{sheets}\n{dapples_screen(referee)}\n{verdict(session.game)}"
     else => next_turn
   }
 }

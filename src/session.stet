@@ -8,7 +8,7 @@ import ./questions { ask_dapple, ask_keep, ask_to_confirm, turn_heading }
 import ./recollection { herds_on_the_way }
 import ./replies { Choice }
 import ./scoring { points_added }
-import ./standings { painter_name, player, rival_at, team_sheets, verdict }
+import ./standings { dapples_table, painter_name, player, rival_at, team_sheets, verdict }
 
 const rules_file: [u8] = embed "rules.txt"
 
@@ -192,7 +192,8 @@ fn Session.play(edit self, move: Move) -> Text {
   @played.push(move)
   news = play_out(edit @game, move)
   if @game.is_over() {
-    return "{news}\n=== Final scores ===\n\n{team_sheets(@game)}\n\n{verdict(@game)}"
+    return "{news}\n=== Final scores ===\n\n{team_sheets(@game)}\n\n"
+      + "{dapples_table(@game)}\n\n{verdict(@game)}"
   }
 
   "{news}{turn_heading(@game)}\n{@question()}"

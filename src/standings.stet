@@ -108,6 +108,35 @@ pub fn team_sheets(game: Game) -> Text {
   List.filled_by(seats, seat => team_sheet(seat, game.painters[seat].stable)).join("\n\n")
 }
 
+// These horses as they'd be without these dapples, which are given by their horses' names.
+fn without_dapples(stable: [Horse], painted: [Text]) -> List<Horse> {
+  stable.map(horse => {
+    dapples = horse.look.dapples - painted.count(name => name == horse.name)
+    Horse { ..horse, look: Look { ..horse.look, dapples } }
+  })
+}
+
+// What the dapples that one painter added did to the score of a stable, which may be its own.
+fn effect_of_dapples(game: Game, painter: Seat, owner: Seat) -> Int {
+  stable = game.painters[owner].stable
+  score(stable) - score(without_dapples(stable, game.painters[painter].painted))
+}
+
+// This gives away where dapples went, so it's only for a game that's over.
+pub fn dapples_table(game: Game) -> Text {
+  var rows: List<List<Text>> = [["painted by"] + List.filled_by(seats, seat => painter_name(seat))]
+  for painter in 0..seats {
+    cells = List.filled_by(seats, owner => signed(effect_of_dapples(game, painter, owner)))
+    rows.push([painter_name(painter)] + cells)
+  }
+
+  "What each painter's dapples did to each score:\n{columns(rows)}"
+}
+
+fn signed(points: Int) -> Text {
+  if points > 0 { "+{points}" } else { "{points}" }
+}
+
 fn winners(game: Game) -> List<Seat> {
   // A painter wins exactly when nobody's whole stable scores more than its own.
   claim every seat in 0..seats {

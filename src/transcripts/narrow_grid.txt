@@ -71,4 +71,11 @@ Wren: 54 points
    4  pair          pearl 0, pearl 0
    0  no team       chestnut 3, gray 0
 
+What each painter's dapples did to each score:
+  painted by  You  Mabel  Otto  Wren
+  You         -7   0      +1    +7
+  Mabel       -13  -2     0     +8
+  Otto        -3   +2     -6    +4
+  Wren        -12  -3     +1    +4
+
 Otto wins with 57.
