@@ -154,6 +154,23 @@ test "the owner's transcripts are printed exactly" with scenarios {
       ("five_with_gold.txt", 169, " --moves jihfhfbdcd", "a\nquit\n"),
       ("six_five_four.txt", 7, " --moves cfababab", "a\nb c\na\nmemory\nback\nb\nc\n\na\nquit\n"),
       ("six_horses.txt", 4, " --moves jdidaeac", "a\nquit\n"),
+      (
+        "coach_at_each_question.txt",
+        7,
+        " --moves cfabbada",
+        "advice\nc\nadvice\nd\nplans\nadvice\n\nquit\n",
+      ),
+      ("coach_with_five.txt", 4, " --moves jdidaeacaf", "e\nadvice\nplans\nquit\n"),
+      ("coach_with_both_hints.txt", 48, " --moves fdifeheafd", "advice\nquit\n"),
+      ("coach_with_four.txt", 12, " --moves gaiaeabacdba", "memory\nplans\nadvice\nquit\n"),
+      ("coach_in_round_two.txt", 13, " --moves jaacacbccbcedaabbabihf", "ADVICE\n Plans \nquit\n"),
+      (
+        "coach_at_the_end.txt",
+        22,
+        " --moves jhbagfcacbabdacabahihafhfedaabcbca",
+        "plans\nadvice\nb\nadvice\na b\n",
+      ),
+      ("coach_on_turn_one.txt", 7, "", "advise\nrules\nplans\nadvice\nquit\n"),
     )
     (_, transcript) =
       transcripts.first_where(((name, _)) => name == file) else panic("no such file")
