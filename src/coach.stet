@@ -1,12 +1,12 @@
-// Advises the player on a move.
+// Advises the player on a move. Like a rival, the coach is given a View and never the Game, so it
+// has nothing to peek at.
 import ./forecast { Forecast }
-import ./game { Game, View }
+import ./game { View }
 import ./hints { keep_hint }
 import ./moves { Move, allowed_moves }
 import ./questions { dapple_headings, dapple_hints }
 import ./replies { letter }
 import ./rivals { Rival }
-import ./standings { player }
 
 // Otto's move in the player's seat, among those that keep any horse that's been chosen. Unlike
 // Otto, the coach knows that a horse that comes back alone has to gain a dapple.
@@ -19,15 +19,14 @@ pub fn advised_move(view: View, kept: Size?) -> Move uses nothing {
 }
 
 // The coach's move, with the hints that the questions show for it.
-pub fn advice(game: Game, kept: Size?) -> Text uses nothing {
-  view = game.view(player)
+pub fn advice(view: View, neighbor: Str, kept: Size?) -> Text uses nothing {
   Move { keep, dapple: some(dapple) } = advised_move(view, kept) else {
     panic("the last horse is never asked about")
   }
 
   horse = view.herd[keep]
   painted = view.herd[dapple]
-  points = keep_hint(game, keep).for_player
+  points = keep_hint(view, keep).for_player
   subject = if kept is none { "The coach" } else { "With {horse.name} kept, the coach" }
   var lines: List<Text> = [
     "{subject} would play {letter(keep)} {letter(dapple)}.",
@@ -37,8 +36,8 @@ pub fn advice(game: Game, kept: Size?) -> Text uses nothing {
 
   // With two horses left, there's no dapple question.
   if view.herd.size > 2 {
-    headings = dapple_headings(game)
-    for column, hint in dapple_hints(game, keep, dapple) {
+    headings = dapple_headings(view, neighbor)
+    for column, hint in dapple_hints(view, keep, dapple) {
       if hint != "-" { lines.push("    {headings[column]}: {hint}") }
     }
   }

@@ -1,7 +1,7 @@
 // The numbers that are shown beside each horse in the player's herd.
 part hints_lemmas
 
-import ./game { Game, seats }
+import ./game { Game, View, seats }
 import ./horses { Horse, looks_of }
 import ./moves { Move }
 import ./scoring { points_added }
@@ -17,16 +17,11 @@ fn worth(stable: [Horse], horse: Horse) -> Int {
   points_added(looks_of(stable), horse.look)
 }
 
-// The neighbor is the painter that a turn hands the player's herd to.
-spec fn neighbors_stable(game: Game) -> [Horse] { game.painters[game.seat_after(player, 1)].stable }
-
 // The hint for the horse at this position of the player's herd, before any has been chosen.
-pub fn keep_hint(game: Game, at: Size) -> Hint {
-  spec herd = game.painters[player].herd
-  claim result.for_player == worth(game.painters[player].stable, herd[at])
-  claim result.for_neighbor == worth(neighbors_stable(game), after_passes(herd, at, 1))
+pub fn keep_hint(view: View, at: Size) -> Hint {
+  claim result.for_player == worth(view.stables[0], view.herd[at])
+  claim result.for_neighbor == worth(view.stables[1], after_passes(view.herd, at, 1))
 
-  view = game.view(player)
   Hint {
     for_player: worth(view.stables[0], view.herd[at]),
     for_neighbor: worth(view.stables[1], after_passes(view.herd, at, 1)),
@@ -34,25 +29,21 @@ pub fn keep_hint(game: Game, at: Size) -> Hint {
 }
 
 // What the horse at this position would add to the neighbor's stable, if the player made this move.
-pub fn points_if_passed(game: Game, move: Move, at: Size) -> Int {
-  spec herd = game.painters[player].herd
+pub fn points_if_passed(view: View, move: Move, at: Size) -> Int {
   claim any horse: Horse {
-    move.hands_on(herd, at, horse) and result == worth(neighbors_stable(game), horse)
+    move.hands_on(view.herd, at, horse) and result == worth(view.stables[1], horse)
   }
 
-  view = game.view(player)
   worth(view.stables[1], move.hand_on(view.herd)[move.new_position(at)])
 }
 
 // What it would add to the player's own stable, beside the horse that's kept, if it came back.
-pub fn points_if_back(game: Game, move: Move, at: Size) -> Int {
-  spec painter = game.painters[player]
+pub fn points_if_back(view: View, move: Move, at: Size) -> Int {
   claim result == worth(
-    painter.stable + [painter.herd[move.keep]],
-    after_passes(move.hand_on(painter.herd), move.new_position(at), seats - 1),
+    view.stables[0] + [view.herd[move.keep]],
+    after_passes(move.hand_on(view.herd), move.new_position(at), seats - 1),
   )
 
-  view = game.view(player)
   horse = after_passes(move.hand_on(view.herd), move.new_position(at), seats - 1)
   worth(view.stables[0] + [view.herd[move.keep]], horse)
 }

@@ -1,4 +1,4 @@
-// Which dapples can be avoided as a herd goes around.
+// Which dapples can be avoided as a herd goes around, and whose stables the hints are for.
 part of hints
 
 // Each painter keeps another horse, and dapples a third for as long as there is one.
@@ -25,4 +25,12 @@ proof fn last_horse_is_dappled(herd: [Horse], at: Int, moves: [Move]) {
   if herd.size > 2 and move.is_allowed(herd) and move.keep != at {
     last_horse_is_dappled(herd.without(move.keep), move.new_position(at), moves[1..])
   }
+}
+
+// From the player's view, the hints are for its own herd and stable, and for the stable of the
+// painter that a turn hands that herd to.
+pub proof fn view_has_the_right_stables(game: Game) {
+  spec view = game.view(player)
+  claim view.herd == game.painters[player].herd, view.stables[0] == game.painters[player].stable
+  claim view.stables[1] == game.painters[game.seat_after(player, 1)].stable
 }

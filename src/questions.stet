@@ -1,5 +1,5 @@
 // What the player is shown before each step of a move.
-import ./game { Game, herd_size, rounds, seats }
+import ./game { Game, View, herd_size, rounds, seats }
 import ./hints { keep_hint, points_if_back, points_if_passed }
 import ./horses { Horse }
 import ./moves { Move }
@@ -17,7 +17,7 @@ pub fn turn_heading(game: Game) -> Text {
 // A herd comes back if it still has a horse once each of the four painters has kept one.
 pub fn comes_back(herd: [Horse]) -> Bool { herd.size > seats }
 
-fn neighbor_name(game: Game) -> Text { painter_name(game.seat_after(player, 1)) }
+pub fn neighbor_name(game: Game) -> Text { painter_name(game.seat_after(player, 1)) }
 
 fn gain(points: Int) -> Text {
   if points == 0 { "-" } else { "+{points}" }
@@ -28,7 +28,7 @@ pub fn ask_keep(game: Game) -> Text {
   neighbor = neighbor_name(game)
   var rows: List<List<Text>> = [["", "horse", "", "", "for you", "for {neighbor}"]]
   for at, horse in view.herd {
-    worth = keep_hint(game, at)
+    worth = keep_hint(view, at)
     rows.push([
       "{letter(at)}",
       horse.name,
@@ -55,11 +55,11 @@ pub fn ask_keep(game: Game) -> Text {
 pub fn ask_dapple(game: Game, keep: Size) -> Text {
   view = game.view(player)
   kept = view.herd[keep]
-  var rows: List<List<Text>> = [["", "horse", ""] + dapple_headings(game)]
+  var rows: List<List<Text>> = [["", "horse", ""] + dapple_headings(view, neighbor_name(game))]
   for at, horse in view.herd {
     if at == keep { continue }
     change = "{horse.look.label()} > {horse.look.dapples + 1}"
-    rows.push(["{letter(at)}", horse.name, change] + dapple_hints(game, keep, at))
+    rows.push(["{letter(at)}", horse.name, change] + dapple_hints(view, keep, at))
   }
 
   note = if view.herd.size - seats == 1 {
@@ -73,23 +73,22 @@ pub fn ask_dapple(game: Game, keep: Size) -> Text {
 }
 
 // The columns of hints at the dapple question.
-pub fn dapple_headings(game: Game) -> List<Text> {
-  var headings: List<Text> = ["for {neighbor_name(game)}"]
-  if comes_back(game.painters[player].herd) { headings.push("if it comes back") }
+pub fn dapple_headings(view: View, neighbor: Str) -> List<Text> {
+  var headings: List<Text> = ["for {neighbor}"]
+  if comes_back(view.herd) { headings.push("if it comes back") }
   headings
 }
 
 // What a dapple on the horse at this position would do, for each of those columns.
-pub fn dapple_hints(game: Game, keep: Size, at: Size) -> List<Text> {
-  herd = game.painters[player].herd
-  sparing = sparing_move(herd, keep, at)
+pub fn dapple_hints(view: View, keep: Size, at: Size) -> List<Text> {
+  sparing = sparing_move(view.herd, keep, at)
   dappling = Move { keep, dapple: at }
   var effects: List<Text> = [
-    effect_of_dapple(points_if_passed(game, sparing, at), points_if_passed(game, dappling, at)),
+    effect_of_dapple(points_if_passed(view, sparing, at), points_if_passed(view, dappling, at)),
   ]
-  if comes_back(herd) {
+  if comes_back(view.herd) {
     effects.push(
-      effect_of_dapple(points_if_back(game, sparing, at), points_if_back(game, dappling, at))
+      effect_of_dapple(points_if_back(view, sparing, at), points_if_back(view, dappling, at))
     )
   }
 

@@ -59,6 +59,11 @@ pub fn parse(line: [u8], herd: [Horse], chosen: Choice) -> Reply {
   // Nothing is saved, so it takes the whole word to end the game.
   claim (result == :command(:quit)) == (line.utf8_lossy().trim().lower_ascii() == "quit")
 
+  // The coach can be asked at every question.
+  spec asked = line.utf8_lossy().trim().lower_ascii()
+  claim (result == :command(:advice)) == (asked == "advice")
+  claim (result == :command(:plans)) == (asked == "plans")
+
   typed = line.utf8_lossy().trim().lower_ascii()
   if command_named(typed) is some(command) { return :command(command) }
   if typed == "q" { return :mistake(:short_quit) }  // It's the key next to a.

@@ -4,7 +4,7 @@ import ./game { Game, Seat, herd_size, seats, was_painted, was_played }
 import ./horses { Horse, looks_of }
 import ./moves { Move }
 import ./plans { plans_table }
-import ./questions { ask_dapple, ask_keep, ask_to_confirm, turn_heading }
+import ./questions { ask_dapple, ask_keep, ask_to_confirm, neighbor_name, turn_heading }
 import ./recollection { herds_on_the_way }
 import ./replies { Choice }
 import ./scoring { points_added }
@@ -162,6 +162,17 @@ pub fn Session.answer(edit self, line: [u8]) -> Text {
     else => @chosen == old @chosen
   }
 
+  // Asking the coach changes nothing, and it's told only what the player knows.
+  claim if reply is :command(:advice | :plans) { self == old self }
+  claim if reply is :command(:advice) {
+    result
+      == "\n{advice(@game.view(player), neighbor_name(@game), @chosen.kept())}\n\n{@question()}"
+  }
+
+  claim if reply is :command(:plans) {
+    result == "\n{plans_table(@game.view(player))}\n\n{@question()}"
+  }
+
   claim @has_quit == (old @has_quit or reply == :command(:quit))
 
   match replies.parse(line, @game.painters[player].herd, @chosen) {
@@ -174,7 +185,10 @@ pub fn Session.answer(edit self, line: [u8]) -> Text {
       @chosen = :nothing
       "\n{@question()}"
     }
-    :command(:advice) => "\n{advice(@game, @chosen.kept())}\n\n{@question()}"
+    :command(:advice) => {
+      text = advice(@game.view(player), neighbor_name(@game), @chosen.kept())
+      "\n{text}\n\n{@question()}"
+    }
     :command(:plans) => "\n{plans_table(@game.view(player))}\n\n{@question()}"
     :command(:rules) => "\n{rules()}\n\n{@question()}"
     :command(:teams) => "\n{team_sheets(@game)}\n\n{@question()}"

@@ -61,7 +61,7 @@ test "the questions fit with the longest name and coat, and the most dapples" {
       ask_to_confirm(game, Move { keep: 0, dapple: last }),
       ask_to_confirm(game, Move { keep: last, dapple: 0 }),
       herds_on_the_way(game),
-      advice(game, 0),
+      advice(game.view(player), "Mabel", 0),
     ] {
       expect lines_too_wide(screen) == []
     }
