@@ -20,10 +20,16 @@ fn printed_dapples(coat: Coat) -> List<Size> {
   }
 }
 
-pub fn card_count(coat: Coat) -> Size { printed_dapples(coat).size }
+pub fn card_count(coat: Coat) -> Size {
+  claim result == if coat.is_rare() { 4 } else { 18 }
+
+  printed_dapples(coat).size
+}
 
 // No horse of this coat ever has fewer.
 pub fn fewest_dapples(coat: Coat) -> Size {
+  claim result == if coat is :gold { 1 } else { 0 }
+
   printed_dapples(coat).min() else panic("every coat has cards")
 }
 

@@ -30,32 +30,92 @@ fn Plan.label(self) -> Text {
   "{@look.label()} +{@points}{if @is_marked { "!" } else { "" }}"
 }
 
+// No card is gold 0, and there are 18 of a common coat and 4 of a rare one.
+spec fn can_be_sought(look: Look, view: View, kept: Horse) -> Bool {
+  stabled = view.stables[0] + view.stables[1] + view.stables[2] + view.stables[3] + [kept]
+  cards = if look.coat is :pearl | :gold { 4 } else { 18 }
+  look != Look { coat: :gold, dapples: 0 }
+    and stabled.count(horse => horse.look.coat == look.coat) != cards
+}
+
 // The best plans that keeping the horse at this position would set up.
-fn best_plans(view: View, keep: Size) -> List<Plan> {
-  now = looks_of(view.stables[0])
-  after = looks_of(view.stables[0] + [view.herd[keep]])
-  seen = could_come_back(view, keep)
-  plans = candidates(view, keep).filter_map(look => {
-    points = points_added(after, look)
-    if points <= points_added(now, look) { return none }
-    Plan { look, points, is_marked: seen.has(look) }
-  })
+fn best_plans(view: View, keep: Size) -> List<Plan> { best_of(all_plans(view, keep)) }
+
+fn best_of(plans: [Plan]) -> List<Plan> {
+  claim result.size == min(plans.size, 3), every plan in result { plans.has(plan) }
+
+  // No plan is passed over for one with fewer points.
+  claim every plan in plans {
+    result.has(plan) or every shown in result { shown.points >= plan.points }
+  }
 
   plans
     .sorted_by(plan => (-plan.points, not plan.is_marked, plan.look.sort_key()))
     .first_items(plans_shown)
 }
 
+fn all_plans(view: View, keep: Size) -> List<Plan> {
+  spec without = looks_of(view.stables[0])
+  spec with_kept = looks_of(view.stables[0] + [view.herd[keep]])
+  claim every plan in result {
+    plan.points == points_added(with_kept, plan.look)
+      and plan.points > points_added(without, plan.look)
+  }
+
+  // Nobody is sent after a horse that can't exist, or a coat that has all been kept.
+  claim every plan in result { can_be_sought(plan.look, view, view.herd[keep]) }
+
+  // No other plan is missed, however many dapples it has.
+  claim every look: Look {
+    if can_be_sought(look, view, view.herd[keep])
+        and look.dapples < Size.largest()
+        and points_added(with_kept, look) returns later
+        and points_added(without, look) returns sooner
+        and later > sooner {
+      result.any(plan => plan.look == look)
+    }
+  }
+
+  now = looks_of(view.stables[0])
+  after = looks_of(view.stables[0] + [view.herd[keep]])
+  seen = could_come_back(view, keep)
+  candidates(view, keep).filter_map(look => {
+    points = points_added(after, look)
+    if points <= points_added(now, look) { return none }
+    Plan { look, points, is_marked: seen.has(look) }
+  })
+}
+
 // The looks that might be plans. A horse with more dapples than these could team up with none of
 // the player's, so what it adds doesn't depend on them.
 fn candidates(view: View, keep: Size) -> List<Look> {
+  claim every look in result { can_be_sought(look, view, view.herd[keep]) }
+  claim every look: Look {
+    if can_be_sought(look, view, view.herd[keep]) and not result.has(look) {
+      every horse in view.stables[0] + [view.herd[keep]] { horse.look.dapples + 1 < look.dapples }
+    }
+  }
+
   kept = view.herd[keep]
-  var most_dapples = kept.look.dapples
-  for horse in view.stables[0] { most_dapples = max(most_dapples, horse.look.dapples) }
+  dapples = (view.stables[0] + [kept]).map(horse => horse.look.dapples)
+  most_dapples = dapples.max() else panic("a horse was kept")
+  Coat.all
+    .filter(coat => not is_used_up(coat, view, kept))
+    .flat_map(coat => looks_up_to(most_dapples + 1, coat))
+}
+
+fn looks_up_to(most_dapples: Size, coat: Coat) -> List<Look> {
+  claim every look: Look {
+    result.has(look) == (look.coat == coat and fewest_dapples(coat) <= look.dapples <= most_dapples)
+  }
+
   var looks = List<Look>()
-  for coat in Coat.all {
-    if is_used_up(coat, view, kept) { continue }
-    for dapples in fewest_dapples(coat)..=most_dapples + 1 { looks.push(Look { coat, dapples }) }
+  for dapples in fewest_dapples(coat)..most_dapples + 1 {
+    invariant every look: Look {
+      looks.has(look) == (look.coat == coat and fewest_dapples(coat) <= look.dapples < dapples)
+    }
+
+    looks.push(Look { coat, dapples })
   }
 
   looks
@@ -63,7 +123,7 @@ fn candidates(view: View, keep: Size) -> List<Look> {
 
 // Whether all the cards of this coat would be in stables, once the player kept this horse.
 fn is_used_up(coat: Coat, view: View, kept: Horse) -> Bool {
-  stabled = view.stables.flat_map(stable => copy stable) + [kept]
+  stabled = view.stables[0] + view.stables[1] + view.stables[2] + view.stables[3] + [kept]
   stabled.count(horse => horse.look.coat == coat) == card_count(coat)
 }
 

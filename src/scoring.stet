@@ -59,7 +59,15 @@ pub fn best_grouping(stable: [Look]) -> Grouping {
 
 // How much the stable's score would rise with one more horse.
 pub fn points_added(stable: [Look], look: Look) -> Int {
-  best_grouping(stable + [look]).points - best_grouping(stable).points
+  claim if is_loner(look, stable) { result == points_alone(look) }
+
+  before = best_grouping(stable)
+  after = best_grouping(stable + [look])
+  prove if is_loner(look, stable) { after.points == before.points + points_alone(look) } by {
+    loner_scores_alone(stable, look, before, after)
+  }
+
+  after.points - before.points
 }
 
 type Search { solved: Map<List<Look>, Grouping> = Map() }
@@ -156,4 +164,68 @@ proof fn team_comes_out(teams: [Team], stable: [Look], team: Team, rest: [Look])
 
   claim is_legal(other_teams(teams, team), rest)
   claim total_points(teams) == team.points() + total_points(other_teams(teams, team))
+}
+
+spec fn points_alone(look: Look) -> Int {
+  if look.coat.is_rare() { Team.solo(look).points() } else { 0 }
+}
+
+// The horse has at least two more dapples than any other, so it can only score by itself.
+pub spec fn is_loner(look: Look, stable: [Look]) -> Bool {
+  look.dapples < Size.largest() and every other in stable { other.dapples + 1 < look.dapples }
+}
+
+proof fn loner_scores_alone(stable: [Look], look: Look, before: Grouping, after: Grouping) {
+  require is_loner(look, stable), is_best(before, stable), is_best(after, stable + [look])
+  require stable.size < Size.max_items()
+
+  claim after.points == before.points + points_alone(look)
+
+  if look.coat.is_rare() {
+    no_more_teams_than_horses(before.teams, stable)
+    teams = [Team.solo(look)] + before.teams
+    prove is_legal(teams, stable + [look])
+    prove total_points(teams) == before.points + points_alone(look)
+    prove total_points(teams) <= after.points
+  }
+
+  prove is_legal(before.teams, stable + [look])
+  prove before.points <= after.points
+  if after.teams.first_where(team => team.needs(look) > 0) is some(team) {
+    each_team_fits(after.teams, stable + [look], team)
+    loner_is_solo(stable, look, team)
+    team_comes_out(after.teams, stable + [look], team, stable)
+  } else {
+    prove is_legal(after.teams, stable)
+  }
+}
+
+proof fn no_more_teams_than_horses(teams: [Team], stable: [Look]) {
+  require is_legal(teams, stable)
+
+  claim teams.size <= stable.size
+
+  team = teams.first() else return
+  each_team_fits(teams, stable, team)
+  prove team.needs(team.leader()) > 0
+  at = stable.find(team.leader()) else return
+  no_more_teams_than_horses(teams[1..], stable.without(at))
+}
+
+proof fn loner_is_solo(stable: [Look], look: Look, team: Team) {
+  require is_loner(look, stable), team.needs(look) > 0
+  require every other: Look { team.needs(other) <= (stable + [look]).count_of(other) }
+
+  claim team is :solo(own) and own == look
+
+  prove every other: Look {
+    if other.dapples + 1 >= look.dapples {
+      team.needs(other) <= if other == look { 1 } else { 0 }
+    }
+  }
+
+  prove team.needs(look) == 1
+  prove if look.dapples > 0 { team.needs(Look { ..look, dapples: look.dapples - 1 }) == 0 }
+  prove team.needs(look.dappled()) == 0
+  prove team.needs(Look { ..look, coat: if look.coat is :bay { :gray } else { :bay } }) == 0
 }
