@@ -118,6 +118,17 @@ fn without_dapples(stable: [Horse], painted: [Text]) -> List<Horse> {
 
 // What the dapples that one painter added did to the score of a stable, which may be its own.
 fn effect_of_dapples(game: Game, painter: Seat, owner: Seat) -> Int {
+  spec horses = game.painters[owner].stable
+  claim any bare: [Horse] {
+    result == score(horses) - score(bare)
+      and bare.size == horses.size
+      and every at, horse in horses {
+        bare[at].look.coat == horse.look.coat
+          and bare[at].look.dapples + game.painters[painter].painted.count_of(horse.name)
+            == horse.look.dapples
+      }
+  }
+
   stable = game.painters[owner].stable
   score(stable) - score(without_dapples(stable, game.painters[painter].painted))
 }
