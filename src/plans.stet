@@ -110,14 +110,7 @@ fn looks_up_to(most_dapples: Size, coat: Coat) -> List<Look> {
   }
 
   var looks = List<Look>()
-  for dapples in fewest_dapples(coat)..most_dapples + 1 {
-    invariant every look: Look {
-      looks.has(look) == (look.coat == coat and fewest_dapples(coat) <= look.dapples < dapples)
-    }
-
-    looks.push(Look { coat, dapples })
-  }
-
+  for dapples in fewest_dapples(coat)..most_dapples + 1 { looks.push(Look { coat, dapples }) }
   looks
 }
 

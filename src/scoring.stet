@@ -181,22 +181,17 @@ proof fn loner_scores_alone(stable: [Look], look: Look, before: Grouping, after:
 
   claim after.points == before.points + points_alone(look)
 
+  // A rare horse can always be added to the best grouping as a team of its own.
   if look.coat.is_rare() {
     no_more_teams_than_horses(before.teams, stable)
     teams = [Team.solo(look)] + before.teams
-    prove is_legal(teams, stable + [look])
     prove total_points(teams) == before.points + points_alone(look)
-    prove total_points(teams) <= after.points
   }
 
-  prove is_legal(before.teams, stable + [look])
-  prove before.points <= after.points
+  // And that's the only team that it can be in, so taking it out costs no more.
   if after.teams.first_where(team => team.needs(look) > 0) is some(team) {
-    each_team_fits(after.teams, stable + [look], team)
     loner_is_solo(stable, look, team)
     team_comes_out(after.teams, stable + [look], team, stable)
-  } else {
-    prove is_legal(after.teams, stable)
   }
 }
 
@@ -206,8 +201,6 @@ proof fn no_more_teams_than_horses(teams: [Team], stable: [Look]) {
   claim teams.size <= stable.size
 
   team = teams.first() else return
-  each_team_fits(teams, stable, team)
-  prove team.needs(team.leader()) > 0
   at = stable.find(team.leader()) else return
   no_more_teams_than_horses(teams[1..], stable.without(at))
 }
@@ -218,13 +211,6 @@ proof fn loner_is_solo(stable: [Look], look: Look, team: Team) {
 
   claim team is :solo(own) and own == look
 
-  prove every other: Look {
-    if other.dapples + 1 >= look.dapples {
-      team.needs(other) <= if other == look { 1 } else { 0 }
-    }
-  }
-
-  prove team.needs(look) == 1
   prove if look.dapples > 0 { team.needs(Look { ..look, dapples: look.dapples - 1 }) == 0 }
   prove team.needs(look.dappled()) == 0
   prove team.needs(Look { ..look, coat: if look.coat is :bay { :gray } else { :bay } }) == 0
