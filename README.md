@@ -21,6 +21,8 @@ dapple and with it.
 
 | Type | To |
 |-|-|
+| `advice` | see the move that the coach would play |
+| `plans` | see what keeping each horse would set up |
 | `teams` | see everyone's best grouping so far |
 | `memory` | see the herds that you passed, and that will come back |
 | `back` | choose a different horse to keep |
@@ -46,6 +48,23 @@ The rivals watch the stables, remember the herds that they've passed, and guess 
 will take before those come back. **Mabel** loves to spoil a horse, **Wren** would rather paint for
 her own future, and **Otto** does some of each. In the first round you pass to Mabel. In the second,
 she passes to you.
+
+## The coach
+`advice` and `plans` work at every question, and change nothing. The coach knows only what you do.
+
+`advice` shows the move that Otto would make in your seat, except that the coach expects a horse that
+comes back to you alone to have gained its forced dapple. Once you've chosen a horse, it picks among
+the moves that keep that one.
+
+`plans` lists up to three horses to look for beside each horse of your herd: those that would add
+more to your stable once you kept it than they would now. "black 2 +7!" means that a black 2 would
+then add 7 points, and the ! that you've seen a horse that could come back to you as exactly that.
+A plan doesn't promise that such a horse is left. Only gold 0, which no card is, and coats whose
+cards would then all be in stables are left out. Nor does a ! promise that the horse will come back,
+since another painter may keep it or dapple it.
+
+After the game, a table shows what each painter's dapples did to each score. A cell is the column's
+final score, less the best score of the same horses without the dapples that the row's painter added.
 
 ## What's proved
 - **Scoring.** The grouping that's found for a stable uses only its horses, and none twice. Its score
@@ -82,11 +101,26 @@ she passes to you.
   your stable, or of the one that you pass to. For every size of herd, they're for the horse in a
   state in which allowed moves could bring it to that stable, with the fewest dapples that they
   could. For the dapple question, the first of those moves is yours, with or without your dapple on
-  that horse. That each hint is shown beside the right horse and in the right column is only tested,
-  and so is which two moves the dapple question compares.
+  that horse. That the questions show the hints for your seat, each beside the right horse and in the
+  right column, is only tested, and so is which two moves the dapple question compares.
+- **Asking the coach.** `advice` and `plans` are understood at every question. They leave the table,
+  the list of moves and your chosen horse or waiting move as they were. Their answers are worked out
+  from just the round, the stables, your herd, the herds that you passed and the horse that you've
+  chosen, and the compiler ensures that they can consult nothing else.
+- **Advice.** The coach's move is allowed, and keeps the horse that it's told you've chosen. Its
+  numbers are worked out as the hints are. That it's Otto's move but for the forced dapple is only
+  tested, and so is which hints are shown with it.
+- **Plans.** A plan's points are what that horse would add to your best score after the one that you
+  keep, and that's more than it would add now. None is gold 0, or of a coat whose cards would all be
+  in stables. Every other such horse is found, and one is only dropped for three that have at least
+  as many points. The ! marks, the order and the rows that plans are shown in are only tested.
+- **What the dapples did.** The number for a painter and a stable is that stable's best score, less
+  the best score of the same horses without that painter's dapples. Which cell it's printed in, and
+  when, is only tested.
 
 The deck, the rivals' judgment and all that's printed are only tested. Whole games are compared with
 a plain model of the table, turn by turn: what each painter knows, and the hints, stables, teams,
-memory and news on the screen. That no line is wider than 80 columns is tested on whole games, on
-lopsided stables, and on the longest names with the most dapples. The proofs cover calls that return.
-Overflow, indexes and what each function requires of its caller are checked at run time.
+memory, advice, plans, news and last table on the screen. That no line is wider than 80 columns is
+tested on whole games, on lopsided stables, and on the longest names with the most dapples. The proofs
+cover calls that return. Overflow, indexes and what each function requires of its caller are checked
+at run time.
