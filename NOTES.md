@@ -23,10 +23,15 @@ None.
 13. Asking the coach changes nothing: my chosen horse or waiting move stays, and the game goes on as
     if I hadn't asked.
 14. The coach's move is always allowed, and every number that it shows is true of the best grouping.
+15. A gentle rival never keeps a horse when another in its herd would add more to its score.
+16. Without `--gentle`, every game goes exactly as it did before there was such an option.
 
 ## Other rules
 - Every stable is face up. Where a dapple was painted stays secret until that horse is seen again.
 - All four painters move at once, so no rival sees your choice before it makes its own.
+- With `--gentle`, each rival keeps the horse that adds the most to its own best score now, or the
+  first of those on a tie, even at 0. It dapples the first of the other horses, if there is one. A
+  herd is in the order in which it would be lettered for me. The first line ends ", gentle rivals)".
 - A choice with only one answer isn't asked: the dapple in a herd of two, and the last horse, which
   is kept with nothing painted.
 - Whenever the dapple question is shown for a herd of five, two lines above it say that the horse
@@ -42,10 +47,10 @@ None.
   is refused. Blanks that the input ends on, with no Enter, don't play the move.
 - `t` and `m` are short for `teams` and `memory`, and `help` and `?` mean `rules`. `advice` and
   `plans` have no short forms.
-- `advice` shows the move that Otto would make in my seat, ties included, except that the coach
-  expects any horse that comes back to me alone to have gained its forced dapple. That goes for this
-  herd and for those that I've passed. The rivals don't expect it. Once I've chosen a horse, or a
-  move is waiting, the coach picks among the moves that keep that horse.
+- `advice` shows the move that the usual Otto would make in my seat, ties included and even with
+  `--gentle`, except that the coach expects any horse that comes back to me alone to have gained its
+  forced dapple. That goes for this herd and for those that I've passed. The rivals don't expect it.
+  Once I've chosen a horse, or a move is waiting, the coach picks among the moves that keep that horse.
 - Advice leaves out "for +0", and any hint of the dappled horse that's "-" or wouldn't be shown at
   the dapple question, so both with two horses left.
 - `plans` has a row for each horse in my herd, whatever I've chosen. A plan is a coat and dapples
@@ -63,9 +68,11 @@ None.
 - The end of the input is the same as `quit`: no scores are printed, and the exit code is 0. A wrong
   option, or input that can't be read, exits with 2. Output that can't be written exits with 101,
   or with 141 for a closed pipe.
-- The same seed and the same moves always give the same game. No file is written.
+- The same seed, rivals and moves always give the same game. No file is written.
 - Leaving after at least one move prints `--seed` and `--moves`, with every move since the deal in
-  lower case. A move that's half chosen or waiting isn't listed.
+  lower case. A move that's half chosen or waiting isn't listed. A gentle game has `--gentle`
+  between them, since rule 10 needs the same rivals. The options stay on one line, which loses its
+  indent if it would otherwise pass 80 columns.
 - `--moves` takes up to 17 pairs, in either case. It's refused without `--seed`, or for an odd length,
   anything but letters, too many pairs or a move that isn't allowed on its turn. Then only a message
   is printed, on standard error.
