@@ -34,7 +34,8 @@ fn play(seed: Int, take session: Session) {
 fn main() -> u8 {
   options = cli.read<Options>("dapple") catch e { return cli.report(e) }
   seed = options.seed else Random.below(1_000_000)
-  session = Session.resumed(deck.shuffled(seed), resuming.moves_of(options.moves else "")) catch e {
+  cards = deck.shuffled(seed)
+  session = Session.resumed(cards, :usual, resuming.moves_of(options.moves else "")) catch e {
     message: LogLine = match e {
       resuming.Malformed(problem) => problem.message
       NotAllowed(move) => "move {move.move_number} of --moves isn't allowed on its turn"

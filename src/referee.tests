@@ -1,10 +1,12 @@
 // A plain model of the table, written from the rules. It shares no code with Game or Session.
 import ./game { View }
+import ./helpers { best_points }
 import ./horses { Horse }
 import ./moves { Move }
-import ./rivals { Rival }
+import ./rivals { Rival, Style }
 
 pub data Referee {
+  style: Style,
   undealt: List<Horse>,
   herds: List<List<Horse>> = [[], [], [], []],
   stables: List<List<Horse>> = [[], [], [], []],
@@ -13,8 +15,8 @@ pub data Referee {
   dappled: List<(Int, Text)> = [],
 }
 
-pub fn Referee.new(deck: [Horse]) -> Referee {
-  var referee = Referee { undealt: deck }
+pub fn Referee.new(deck: [Horse], style: Style = :usual) -> Referee {
+  var referee = Referee { style, undealt: deck }
   referee.deal()
   referee
 }
@@ -48,13 +50,19 @@ pub fn Referee.play(edit self, move: Move) {
   if not @undealt.is_empty() { @deal() }
 }
 
+fn Referee.rivals_move(self, rival: Rival, seat: Int) -> Move {
+  if @style is :usual { return rival.choose(@view(seat)) }
+  scores = @herds[seat].map(horse => best_points(@stables[seat] + [horse]))
+  var keep = 0
+  for at, score in scores {
+    if score > scores[keep] { keep = at }
+  }
+
+  Move { keep, dapple: List.filled_by(scores.size, at => Size(at)).first_where(at => at != keep) }
+}
+
 fn Referee.play_turn(edit self, players_move: Move) {
-  moves = [
-    players_move,
-    Rival.mabel.choose(@view(1)),
-    Rival.otto.choose(@view(2)),
-    Rival.wren.choose(@view(3)),
-  ]
+  moves = [players_move, @rivals_move(:mabel, 1), @rivals_move(:otto, 2), @rivals_move(:wren, 3)]
   held = @herds
   for seat, move in moves {
     var herd = held[seat]

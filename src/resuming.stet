@@ -63,6 +63,9 @@ pub fn resumes_exactly(left: Session) -> Bool {
 
   claim succeeds and result
 
-  again = Session.resumed(left.game.printed, moves_of(letters_of(left.played)))
-  again.game == left.game and again.played == left.played and not again.is_finished()
+  again = Session.resumed(left.game.printed, left.style, moves_of(letters_of(left.played)))
+  again.game == left.game
+    and again.style == left.style
+    and again.played == left.played
+    and not again.is_finished()
 }

@@ -2,6 +2,7 @@
 import ./appraisal { Appraiser }
 import ./forecast { Forecast }
 import ./game { View }
+import ./gentle { gentle_move }
 import ./horses { looks_of }
 import ./moves { Move, allowed_moves }
 
@@ -13,7 +14,18 @@ pub table Rival | title: Str | spite: F64 | patience: F64 {
   wren          | "Wren"     | 0.1        | 0.7
 }
 
+// How all three rivals play, from the deal to the end.
+pub type Style = usual | gentle
+
 // A rival is given a View and never the Game, so it has nothing to peek at.
+pub fn Rival.move_in(self, style: Style, view: View) -> Move uses nothing {
+  match style {
+    :usual => @choose(view)
+    :gentle => gentle_move(view)
+  }
+}
+
+// The rival's usual move.
 pub fn Rival.choose(self, view: View) -> Move uses nothing {
   require not view.herd.is_empty()
 

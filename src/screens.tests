@@ -6,6 +6,7 @@ import ./helpers { best_points, looks, model_grid, model_team_points }
 import ./horses { Coat, Horse, Look }
 import ./moves { Move, allowed_moves }
 import ./referee { Referee }
+import ./rivals { Style }
 import ./session { Session }
 import ./standings { team_sheets, verdict }
 
@@ -302,8 +303,9 @@ fn news(referee: Referee, seat: Int, at: Int, painted: [Text]) -> Text {
 test "all game long, every screen is true" {
   set_time_limit(120s)
   seed = each(1..=3)
+  style = each(Style.all)
   cards = deck.shuffled(seed)
-  var session = Session(cards), referee = Referee(cards), rng = random.new(seed)
+  var session = Session(cards, style), referee = Referee(cards, style), rng = random.new(seed)
   var painted = List<Text>()
   rules = squeezed(rules_file.utf8_lossy())
   expect squeezed(session.opening()) == "{rules}\n{heading(referee)}\n{keep_screen(referee)}"

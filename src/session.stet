@@ -7,6 +7,7 @@ import ./plans { plans_table }
 import ./questions { ask_dapple, ask_keep, ask_to_confirm, neighbor_name, turn_heading }
 import ./recollection { herds_on_the_way }
 import ./replies { Choice }
+import ./rivals { Style }
 import ./scoring { points_added }
 import ./standings { dapples_table, painter_name, player, rival_at, team_sheets, verdict }
 
@@ -18,6 +19,7 @@ pub const farewell = "You put down your brush. The game is left unfinished."
 
 pub type Session {
   pub readonly game: Game,
+  pub readonly style: Style,
   pub readonly played: List<Move> = [],  // The player's moves since the deal.
   pub readonly chosen: Choice = :nothing,
   has_quit: Bool = false,
@@ -28,60 +30,63 @@ pub type Session {
   // What's been chosen is in the herd that the player holds now.
   claim @chosen.is_allowed(@game.painters[player].herd)
 
-  // The table, with everyone's memory, follows from the cards and the moves that are listed.
-  claim replayed(@game.printed, @played) == @game
+  // The table, with everyone's memory, follows from the cards, the style and the listed moves.
+  claim replayed(@game.printed, @style, @played) == @game
 
   // Each listed move has two letters, and there's one for each turn but the last of a round.
   claim every move in @played { move.has_two_letters() }
   claim @played.size
     == @game.painters[player].stable.size - @game.painters[player].stable.size / herd_size
 
-  // It's the same game from the deal to the final scores.
-  claim every method { @game.printed == (old @game).printed }
+  // It's the same game, against the same rivals, from the deal to the final scores.
+  claim every method {
+    @game.printed == (old @game).printed and @style == old @style
+  }
 
 // The game that these moves lead to. It's none if one of them isn't allowed on its turn.
-spec fn replayed(deck: [Horse], moves: [Move]) -> Game? {
+spec fn replayed(deck: [Horse], style: Style, moves: [Move]) -> Game? {
   if deck.size != 80 { return none }
   last = moves.last() else return Game.new(deck)
-  after_move(try replayed(deck, moves[..moves.size - 1]), last)
+  after_move(try replayed(deck, style, moves[..moves.size - 1]), style, last)
 }
 
 // Only claims call this, since they can't call a function that edits its argument.
-fn after_move(take game: Game, move: Move) -> Game? {
+fn after_move(take game: Game, style: Style, move: Move) -> Game? {
   if not move.is_allowed(game.painters[player].herd) { return none }
-  _ = play_out(edit game, move)
+  _ = play_out(edit game, style, move)
   game
 }
 
-proof fn refusal_stands(deck: [Horse], moves: [Move], count: Int) {
-  require 0 <= count <= moves.size, replayed(deck, moves[..count]) is none
+proof fn refusal_stands(deck: [Horse], style: Style, moves: [Move], count: Int) {
+  require 0 <= count <= moves.size, replayed(deck, style, moves[..count]) is none
 
-  claim replayed(deck, moves) is none
+  claim replayed(deck, style, moves) is none
 
-  if count < moves.size { refusal_stands(deck, moves[..moves.size - 1], count) }
+  if count < moves.size { refusal_stands(deck, style, moves[..moves.size - 1], count) }
 }
 
-pub fn Session.new(deck: [Horse]) -> Session {
+pub fn Session.new(deck: [Horse], style: Style = :usual) -> Session {
   claim result.game.printed == deck, result.game.painters.all(painter => painter.painted.is_empty())
-  claim result.chosen is :nothing, not result.is_finished()
+  claim result.style == style, result.chosen is :nothing, not result.is_finished()
 
-  Session { game: Game.new(deck) }
+  Session { game: Game.new(deck), style }
 }
 
 pub data NotAllowed { move_number: Size }  // Counts from 1.
 
 // Deals the game, and plays these moves silently.
-pub fn Session.resumed(deck: [Horse], moves: [Move]) -> Session {
+pub fn Session.resumed(deck: [Horse], style: Style, moves: [Move]) -> Session {
   claim if succeeds {
     result.game.printed == deck and result.played == moves and result.chosen is :nothing
   }
 
-  claim fails == (replayed(deck, moves) is none)
+  claim if succeeds { result.style == style }
+  claim fails == (replayed(deck, style, moves) is none)
 
-  var session = Session(deck)
+  var session = Session(deck, style)
   for at, move in moves {
     if not move.is_allowed(session.game.painters[player].herd) {
-      proof refusal_stands(deck, moves, at + 1)
+      proof refusal_stands(deck, style, moves, at + 1)
       fail NotAllowed { move_number: at + 1 }
     }
 
@@ -151,7 +156,7 @@ pub fn Session.answer(edit self, line: [u8]) -> Text {
   // Each rival plays what it chooses from its own view, with nothing added and nothing left out.
   claim every seat in 0..seats {
     if reply is :play(_) and rival_at(seat) is some(rival) {
-      was_played_out(rival.choose((old @game).view(seat)), seat, old @game, @game)
+      was_played_out(rival.move_in(@style, (old @game).view(seat)), seat, old @game, @game)
     }
   }
 
@@ -204,7 +209,7 @@ pub fn Session.answer(edit self, line: [u8]) -> Text {
 fn Session.play(edit self, move: Move) -> Text {
   @chosen = :nothing
   @played.push(move)
-  news = play_out(edit @game, move)
+  news = play_out(edit @game, @style, move)
   if @game.is_over() {
     return "{news}\n=== Final scores ===\n\n{team_sheets(@game)}\n\n"
       + "{dapples_table(@game)}\n\n{verdict(@game)}"
@@ -214,23 +219,23 @@ fn Session.play(edit self, move: Move) -> Text {
 }
 
 // Plays the move, and goes on until the player has another choice to make.
-fn play_out(edit game: Game, move: Move) -> Text {
+fn play_out(edit game: Game, style: Style, move: Move) -> Text {
   require game.painters[player].herd.size >= 2
 
   claim game.is_over() or game.painters[player].herd.size >= 2
   claim was_played_out(move, player, old game, game)
   claim every seat in 0..seats {
     if rival_at(seat) is some(rival) {
-      was_played_out(rival.choose((old game).view(seat)), seat, old game, game)
+      was_played_out(rival.move_in(style, (old game).view(seat)), seat, old game, game)
     }
   }
 
-  news = "\n{play_turn(edit game, move)}\n"
-  if game.painters[player].herd.size > 1 { news } else { news + end_round(edit game) }
+  news = "\n{play_turn(edit game, style, move)}\n"
+  if game.painters[player].herd.size > 1 { news } else { news + end_round(edit game, style) }
 }
 
 // Everyone keeps its last horse, and then any next round is dealt.
-fn end_round(edit game: Game) -> Text {
+fn end_round(edit game: Game, style: Style) -> Text {
   require game.painters[player].herd.size == 1
 
   claim game.is_over() or game.painters[player].herd.size == herd_size
@@ -239,7 +244,7 @@ fn end_round(edit game: Game) -> Text {
       and game.painters[seat].painted == painter.painted
   }
 
-  last_turn = play_turn(edit game, Move { keep: 0, dapple: none })
+  last_turn = play_turn(edit game, style, Move { keep: 0, dapple: none })
   var text = "\nEach herd is down to its last horse.\n{last_turn}\n"
   if game.is_over() { return text }
 
@@ -250,17 +255,17 @@ fn end_round(edit game: Game) -> Text {
 }
 
 // The rivals choose before anything changes, so none of them sees the player's move first.
-fn play_turn(edit game: Game, move: Move) -> Text {
+fn play_turn(edit game: Game, style: Style, move: Move) -> Text {
   claim was_played(move, player, old game, game)
   claim every seat in 0..seats {
     if rival_at(seat) is some(rival) {
-      was_played(rival.choose((old game).view(seat)), seat, old game, game)
+      was_played(rival.move_in(style, (old game).view(seat)), seat, old game, game)
     }
   }
 
   var moves = [move; seats]
   for seat in 0..seats {
-    if rival_at(seat) is some(rival) { moves[seat] = rival.choose(game.view(seat)) }
+    if rival_at(seat) is some(rival) { moves[seat] = rival.move_in(style, game.view(seat)) }
   }
 
   news = List.filled_by(seats, seat => describe(game, seat, moves[seat]))

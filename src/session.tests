@@ -81,8 +81,9 @@ test "a whole game ends with each painter's best score, and the best of those wi
 test "all game long, each rival plays from the herds that it passed and no others" {
   set_time_limit(120s)
   seed = each(1..=4)
+  style = each(Style.all)
   cards = deck.shuffled(seed)
-  var session = Session(cards), referee = Referee(cards), rng = random.new(seed)
+  var session = Session(cards, style), referee = Referee(cards, style), rng = random.new(seed)
   while rng.choice(allowed_moves(referee.herds[0])) is some(move) {
     _ = session.answer(typed(move))
     referee.play(move)

@@ -10,6 +10,7 @@ import ./questions { ask_dapple, ask_keep, ask_to_confirm, turn_heading }
 import ./recollection { herds_on_the_way }
 import ./replies { letter }
 import ./resuming
+import ./rivals { Style }
 import ./session { Session }
 import ./standings { player, stables_grid, team_sheets }
 
@@ -72,9 +73,8 @@ test "the questions fit with the longest name and coat, and the most dapples" {
   expect game.painters[player].herd[0].look.dapples == most_dapples
 }
 
-test "every answer of a whole game fits" (seed: u32) {
-  set_time_limit(120s)
-  var session = Session(deck.shuffled(seed)), rng = random.new(seed)
+fn expect_whole_game_to_fit(seed: u32, style: Style) {
+  var session = Session(deck.shuffled(seed), style), rng = random.new(seed)
   expect lines_too_wide(session.opening()) == []
   while rng.choice(allowed_moves(session.game.painters[player].herd)) is some(move) {
     keep = "{letter(move.keep)}"
@@ -87,6 +87,16 @@ test "every answer of a whole game fits" (seed: u32) {
       expect lines_too_wide(session.answer(line)) == []
     }
   }
+}
+
+test "every answer of a whole game fits" (seed: u32) {
+  set_time_limit(120s)
+  expect_whole_game_to_fit(seed, :usual)
+}
+
+test "every answer of a whole game against gentle rivals fits" (seed: u32) {
+  set_time_limit(120s)
+  expect_whole_game_to_fit(seed, :gentle)
 }
 
 test "the options fit with the longest seed and the most moves" {
