@@ -8,6 +8,7 @@ neighbor or to perfect it for its return. The best stable after two rounds of te
     tmp/main                          # a new deal
     tmp/main --seed 7                 # the deal that showed this seed
     tmp/main --seed 7 --moves cfab    # that game, after the moves "c f" and "a b"
+    tmp/main --gentle                 # a new deal, against gentle rivals
 
 ## Playing
 Type a horse's letter to keep it, and then the letter of the one to dapple. The move is shown, and
@@ -49,12 +50,17 @@ will take before those come back. **Mabel** loves to spoil a horse, **Wren** wou
 her own future, and **Otto** does some of each. In the first round you pass to Mabel. In the second,
 she passes to you.
 
+With `--gentle`, all three play the same simple way, for you to learn against. Each keeps the horse
+that adds the most to its own best score now, or the first of those in its herd on a tie, and dapples
+the first of the other horses. A seed deals the same cards either way. The options that are printed
+when you leave include `--gentle`, and without it the same moves would lead to another game.
+
 ## The coach
 `advice` and `plans` work at every question, and change nothing. The coach knows only what you do.
 
-`advice` shows the move that Otto would make in your seat, except that the coach expects a horse that
-comes back to you alone to have gained its forced dapple. Once you've chosen a horse, it picks among
-the moves that keep that one.
+`advice` shows the move that the usual Otto would make in your seat, even with `--gentle`, except that
+the coach expects a horse that comes back to you alone to have gained its forced dapple. Once you've
+chosen a horse, it picks among the moves that keep that one.
 
 `plans` lists up to three horses to look for beside each horse of your herd: those that would add
 more to your stable once you kept it than they would now. "black 2 +7!" means that a black 2 would

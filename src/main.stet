@@ -3,19 +3,22 @@ import cli
 import io
 import ./deck
 import ./resuming
+import ./rivals { Style }
 import ./session { NotAllowed, Session }
 
 // Dapple and Pass: draft horses into teams, against three computer painters.
 data Options {
   seed: Int?,    // deal the same cards as the game that showed this number
   moves: Text?,  // go on from these moves, as listed when you left
+  gentle: Bool,  // play against simple rivals, which are easier to beat
 } where moves is none or seed is not none, "--moves needs --seed"
 
 Options is cli.Cli { seed as "--seed N", moves as "--moves LETTERS" }
 
 fn play(seed: Int, take session: Session) {
   var input = io.stdin()
-  Console.print("DAPPLE AND PASS (seed {seed})\n\n{session.opening()}")
+  remark = if session.style is :gentle { ", gentle rivals" } else { "" }
+  Console.print("DAPPLE AND PASS (seed {seed}{remark})\n\n{session.opening()}")
   while not session.is_finished() {
     start = input.position()
     line = input.read_line() else copy "quit".bytes
@@ -27,15 +30,16 @@ fn play(seed: Int, take session: Session) {
   }
 
   if not session.game.is_over() and not session.played.is_empty() {
-    Console.print(resuming.instructions(seed, session.played))
+    Console.print(resuming.instructions(seed, session.style, session.played))
   }
 }
 
 fn main() -> u8 {
   options = cli.read<Options>("dapple") catch e { return cli.report(e) }
   seed = options.seed else Random.below(1_000_000)
+  style: Style = if options.gentle { :gentle } else { :usual }
   cards = deck.shuffled(seed)
-  session = Session.resumed(cards, :usual, resuming.moves_of(options.moves else "")) catch e {
+  session = Session.resumed(cards, style, resuming.moves_of(options.moves else "")) catch e {
     message: LogLine = match e {
       resuming.Malformed(problem) => problem.message
       NotAllowed(move) => "move {move.move_number} of --moves isn't allowed on its turn"

@@ -75,7 +75,9 @@ test "each question is printed before its answer is read" with scenarios {
 test "options" with scenarios {
   with_tool(() => {
     help = run_command("--help").stdout
-    expect help.contains("--seed N") and help.contains("--moves LETTERS")
+    expect help.contains("--seed N")
+      and help.contains("--moves LETTERS")
+      and help.contains("--gentle")
     expect lines_too_wide(help) == []
     expect run_command("--seed x").exit_code == 2
   })
@@ -102,6 +104,36 @@ test "--moves prints the opening, and goes on from the turn that it reaches" wit
     (opening, _) = unbroken.cut_text("=== ")
     expect run_command("--seed 7 --moves={letters}", input: later)
       == CommandResult { exit_code: 0, stdout: opening + from_heading(title, unbroken) }
+  })
+}
+
+test "--gentle may stand anywhere, and changes only the first line of the opening" with scenarios {
+  with_tool(() => {
+    options =
+      each("--gentle --seed 7 --moves=", "--seed 7 --gentle --moves=", "--seed 7 --moves= --gentle")
+    stdout = run_command("--seed 7").stdout.replace("(seed 7)", "(seed 7, gentle rivals)")
+    expect run_command(options) == CommandResult { exit_code: 0, stdout }
+  })
+}
+
+test "--gentle takes no value" with scenarios {
+  with_tool(() => {
+    result = run_command(each("--seed 7 --gentle yes", "--seed 7 --gentle=yes", "--gentle=true"))
+    expect result.exit_code == 2 and result.stdout == ""
+  })
+}
+
+test "the options that a gentle game prints take it up against gentle rivals" with scenarios {
+  with_tool(() => {
+    typed = "a b\n".repeat(5)
+    options = "--seed 7 --gentle --moves ababababab"
+    expect run_command("--gentle --seed 7", input: typed).stdout.ends_with("\n  {options}\n")
+
+    later = "memory\n" + "b a\n".repeat(13)
+    unbroken = run_command("--gentle --seed 7", input: typed + later).stdout
+    (opening, _) = unbroken.cut_text("=== ")
+    stdout = opening + from_heading("Round 1 of 2, turn 6 of 10", unbroken)
+    expect run_command(options, input: later) == CommandResult { exit_code: 0, stdout }
   })
 }
 

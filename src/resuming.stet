@@ -1,7 +1,9 @@
 // Writes down an unfinished game, as the options that take it up again, and reads them back.
 import ./moves { Move }
 import ./replies { letter }
+import ./rivals { Style }
 import ./session { Session }
+import ./standings { fits_screen }
 
 const max_moves = 17  // One more would end the game.
 
@@ -52,8 +54,13 @@ pub fn moves_of(letters: [u8]) -> List<Move> {
 
 fn position(typed: u8) -> Size { Int(typed.lower_ascii()) - Int('a') }
 
-pub fn instructions(seed: Int, moves: [Move]) -> Text {
-  "To go on from here, start it with these options:\n  --seed {seed} --moves {letters_of(moves)}"
+pub fn instructions(seed: Int, style: Style, moves: [Move]) -> Text {
+  gentle = if style is :gentle { " --gentle" } else { "" }
+  options = "--seed {seed}{gentle} --moves {letters_of(moves)}"
+
+  // The longest options lose their indent, since half of a broken line would be another game.
+  indent = if fits_screen("  {options}") { "  " } else { "" }
+  "To go on from here, start it with these options:\n{indent}{options}"
 }
 
 // The letters of any unfinished game are accepted, and lead to the very table that was left. This

@@ -1,7 +1,6 @@
 import random
 import ./deck
 import ./moves { allowed_moves }
-import ./rivals { Style }
 import ./standings { player }
 
 test "a game that's taken up after any move is the one that was left" {
@@ -16,4 +15,14 @@ test "a game that's taken up after any move is the one that was left" {
     for line in ["b", "a", "back", "{letter(keep)} {letter(dapple)}"] { _ = session.answer(line) }
     expect Session.resumed(cards, style, moves_of(letters_of(session.played))) == session
   }
+}
+
+test "the options stay on one line, which only loses its indent if it wouldn't fit" {
+  (seed, style, start) = each(
+    (Int.min_value(), Style.usual, "  --seed -9223372036854775808"),
+    (Int.max_value(), Style.gentle, "  --seed 9223372036854775807 --gentle"),
+    (Int.min_value(), Style.gentle, "--seed -9223372036854775808 --gentle"),
+  )
+  expect instructions(seed, style, List.filled(17, Move { keep: 0, dapple: 1 }))
+    == "To go on from here, start it with these options:\n{start} --moves {"ab".repeat(17)}"
 }

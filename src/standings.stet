@@ -31,7 +31,9 @@ pub fn score(stable: [Horse]) -> Int {
 
 const screen_width = 80
 
-fn fits_screen(text: Str) -> Bool { text.lines().all(line => line.char_count() <= screen_width) }
+pub fn fits_screen(text: Str) -> Bool {
+  text.lines().all(line => line.char_count() <= screen_width)
+}
 
 // Lines up the columns, and indents the rows.
 pub fn columns(rows: [List<Text>]) -> Text {

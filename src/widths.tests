@@ -101,7 +101,7 @@ test "every answer of a whole game against gentle rivals fits" (seed: u32) {
 
 test "the options fit with the longest seed and the most moves" {
   moves = List.filled(17, Move { keep: 0, dapple: 1 })
-  expect lines_too_wide(resuming.instructions(Int.min_value(), moves)) == []
+  expect lines_too_wide(resuming.instructions(Int.min_value(), each(Style.all), moves)) == []
 }
 
 fn grid_after(seed: Int, moves: Size) -> Text {

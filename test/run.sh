@@ -26,9 +26,13 @@ test "$(wc -l < deals)" -gt 1
 grep -v "^Type a letter, or one of" third | cmp - first
 
 # The options that are printed on leaving take the game up again, even if no seed was given.
-head -n 17 moves | "$PROGRAM" > left
-options=$(tail -n 1 left)
-echo 'b a' | "$PROGRAM" $options | sed -n '/=== Round 2 of 2, turn 9 /,$p' > resumed
-{ head -n 17 moves; echo 'b a'; } | "$PROGRAM" ${options%--moves*} > unbroken
-grep -q '=== Final scores ===' resumed
-sed -n '/=== Round 2 of 2, turn 9 /,$p' unbroken | cmp - resumed
+for given in '' '--gentle' '--gentle --seed -9223372036854775808'; do
+  head -n 17 moves | "$PROGRAM" $given > left
+  test "$(wc -L < left)" -le 80
+  options=$(tail -n 1 left)
+  echo 'b a' | "$PROGRAM" $options | sed -n '/=== Round 2 of 2, turn 9 /,$p' > resumed
+  { head -n 17 moves; echo 'b a'; } | "$PROGRAM" ${options%--moves*} > unbroken
+  test "$(head -n 1 unbroken)" = "$(head -n 1 left)"
+  grep -q '=== Final scores ===' resumed
+  sed -n '/=== Round 2 of 2, turn 9 /,$p' unbroken | cmp - resumed
+done
