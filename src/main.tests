@@ -172,6 +172,11 @@ test "from a herd of five, a hint counts the dapple that's gained on the way bac
 const rules: [u8] = embed "rules.txt"
 const transcripts = embed "transcripts/"  // Each has all that follows the opening rules.
 
+fn whole_transcript(deal: Str, file: Str) -> Text {
+  (_, transcript) = transcripts.first_where(((name, _)) => name == file) else panic("no such file")
+  "DAPPLE AND PASS ({deal})\n\n{rules.utf8_lossy()}\n{transcript.utf8_lossy()}"
+}
+
 test "the owner's transcripts are printed exactly" with scenarios {
   with_tool(() => {
     (file, seed, options, typed) = each(
@@ -203,11 +208,36 @@ test "the owner's transcripts are printed exactly" with scenarios {
         "plans\nadvice\nb\nadvice\na b\n",
       ),
       ("coach_on_turn_one.txt", 7, "", "advise\nrules\nplans\nadvice\nquit\n"),
+      ("usual_two_turns.txt", 3, "", "a b\na b\nquit\n"),
     )
-    (_, transcript) =
-      transcripts.first_where(((name, _)) => name == file) else panic("no such file")
-    stdout = "DAPPLE AND PASS (seed {seed})\n\n{rules.utf8_lossy()}\n{transcript.utf8_lossy()}"
+    stdout = whole_transcript("seed {seed}", file)
     expect run_command("--seed {seed}{options}", input: typed)
       == CommandResult { exit_code: 0, stdout }
+  })
+}
+
+test "the owner's transcripts of gentle games are printed exactly" with scenarios {
+  with_tool(() => {
+    (file, seed, options, typed) = each(
+      ("gentle_opening.txt", 7, "--seed 7 --gentle", "quit\n"),
+      ("gentle_coach.txt", 4, "--gentle --seed 4", "advice\nplans\nrules\nquit\n"),
+      (
+        "gentle_game.txt",
+        7,
+        "--seed 7 --gentle",
+        "a j\na i\na h\ng a\na f\na e\na d\nb c\na b\n"
+          + "j a\nb i\ne h\nf g\na f\nd e\na d\na c\na b\n",
+      ),
+      ("gentle_game_of_a_b.txt", 3, "--gentle --seed 3", "a b\n".repeat(18)),
+      (
+        "gentle_game_with_advice.txt",
+        12,
+        "--seed 12 --gentle",
+        "g a\ne a\nadvice\ng\nd\n\ng d\ne a\nadvice\nb\na\n\na b\nb c\nb a\n"
+          + "i c\nd b\ne a\nadvice\na\nb\n\nmemory\nteams\nc a\nc d\nd b\na b\na b\n",
+      ),
+    )
+    stdout = whole_transcript("seed {seed}, gentle rivals", file)
+    expect run_command(options, input: typed) == CommandResult { exit_code: 0, stdout }
   })
 }
