@@ -89,9 +89,13 @@ final score, less the best score of the same horses without the dapples that the
 - **No peeking.** What a rival is told depends only on the round, the stables, its herd and the
   herds that it passed itself. On every turn, the move that's played for it is the one that it chooses
   from just that, and the compiler ensures that it can consult nothing else.
+- **Gentle rivals.** A gentle rival never keeps a horse when another in its herd would add more to its
+  best score. It keeps the first of those that tie, and dapples the first of the other horses. All
+  three rivals play in the style that the game began with, gentle or usual, in both rounds. That
+  `--gentle` chooses the style is only tested, and so is that the usual games go as they always did.
 - **Memory.** Each herd that a painter passes is added to its memory, as it left it, and nothing else
-  is. A rival is given all of that memory, and a deal clears it. That the rivals make use of it is
-  only tested.
+  is. A rival is given all of that memory, and a deal clears it. That the usual rivals make use of it
+  is only tested.
 - **Your moves.** A move that's read from your typing is an allowed one, and it's the one that's
   played. It's played only by a line that gives both its letters, or by an empty or blank line while
   it's waiting, and an empty line always plays it then. No move begins to wait without being shown.
@@ -99,10 +103,10 @@ final score, less the best score of the same horses without the dapples that the
   move that you had chosen. The only line that leaves the game early is `quit`. What a single letter
   chooses is only tested, and so are the words that show a move, and the loop that reads the lines.
 - **Going on.** Each move that you play is listed, and nothing else is. The letters for any unfinished
-  game are accepted, and with the same cards they lead to the very table that you left, with
-  everyone's memory. Moves are accepted only if there are at most 17 pairs of letters, each allowed
-  on its turn. Printing the options, reading the command line and dealing from the seed are only
-  tested.
+  game are accepted, and with the same cards and style of rivals they lead to the very table that you
+  left, with everyone's memory. Moves are accepted only if there are at most 17 pairs of letters, each
+  allowed on its turn. Printing the options, reading the command line and dealing from the seed are
+  only tested.
 - **Hints.** The points that are worked out for a horse are what it would add to the best score of
   your stable, or of the one that you pass to. For every size of herd, they're for the horse in a
   state in which allowed moves could bring it to that stable, with the fewest dapples that they
@@ -124,9 +128,9 @@ final score, less the best score of the same horses without the dapples that the
   the best score of the same horses without that painter's dapples. Which cell it's printed in, and
   when, is only tested.
 
-The deck, the rivals' judgment and all that's printed are only tested. Whole games are compared with
-a plain model of the table, turn by turn: what each painter knows, and the hints, stables, teams,
-memory, advice, plans, news and last table on the screen. That no line is wider than 80 columns is
-tested on whole games, on lopsided stables, and on the longest names with the most dapples. The proofs
-cover calls that return. Overflow, indexes and what each function requires of its caller are checked
-at run time.
+The deck, the usual rivals' judgment and all that's printed are only tested. Whole games, against both
+styles of rivals, are compared with a plain model of the table, turn by turn: what each painter knows,
+and the hints, stables, teams, memory, advice, plans, news and last table on the screen. That no line
+is wider than 80 columns is tested on whole games, on lopsided stables, and on the longest names with
+the most dapples. The proofs cover calls that return. Overflow, indexes and what each function
+requires of its caller are checked at run time.

@@ -3,10 +3,26 @@ import ./game { View }
 import ./horses { looks_of }
 import ./moves { Move }
 import ./scoring { points_added }
+import ./standings { score }
 
 // Takes the most points now, and dapples the first of the other horses.
 pub fn gentle_move(view: View) -> Move uses nothing {
   require not view.herd.is_empty()
+
+  spec own = view.stables[0]
+  claim result.is_allowed(view.herd)
+  claim every other in view.herd {
+    score(own + [other]) <= score(own + [view.herd[result.keep]])
+  }
+
+  // Ties go to the first horse, and the dapple passes over only the one that's kept.
+  claim every at in 0..result.keep {
+    score(own + [view.herd[at]]) < score(own + [view.herd[result.keep]])
+  }
+
+  claim if result.dapple is some(dapple) {
+    every at in 0..dapple { at == result.keep }
+  }
 
   stable = looks_of(view.stables[0])
   keep = view.herd.find_max_by(horse => points_added(stable, horse.look)) else panic("no herd")

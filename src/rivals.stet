@@ -19,6 +19,10 @@ pub type Style = usual | gentle
 
 // A rival is given a View and never the Game, so it has nothing to peek at.
 pub fn Rival.move_in(self, style: Style, view: View) -> Move uses nothing {
+  claim result.is_allowed(view.herd)
+  claim if style is :usual { result == @choose(view) }
+  claim if style is :gentle { result == gentle_move(view) }
+
   match style {
     :usual => @choose(view)
     :gentle => gentle_move(view)

@@ -1,6 +1,7 @@
 // One sitting at the table. It takes the player's lines, and returns the text to print.
 import ./coach { advice }
 import ./game { Game, Seat, herd_size, seats, was_painted, was_played }
+import ./gentle { gentle_move }
 import ./horses { Horse, looks_of }
 import ./moves { Move }
 import ./plans { plans_table }
@@ -9,7 +10,7 @@ import ./recollection { herds_on_the_way }
 import ./replies { Choice }
 import ./rivals { Style }
 import ./scoring { points_added }
-import ./standings { dapples_table, painter_name, player, rival_at, team_sheets, verdict }
+import ./standings { dapples_table, painter_name, player, rival_at, score, team_sheets, verdict }
 
 const rules_file: [u8] = embed "rules.txt"
 
@@ -128,6 +129,21 @@ pub spec fn was_played_out(move: Move, seat: Seat, before: Game, after: Game) ->
     and was_painted(move, painter, after.painters[seat])
 }
 
+proof fn gentle_rival_keeps_the_best(seat: Seat, before: Game, after: Game) {
+  spec painter = before.painters[seat]
+
+  require not painter.herd.is_empty()
+  require was_played_out(gentle_move(before.view(seat)), seat, before, after)
+
+  spec kept = after.painters[seat].stable[painter.stable.size]
+  claim every other in painter.herd {
+    score(painter.stable + [other]) <= score(painter.stable + [kept])
+  }
+
+  prove before.view(seat).stables[0] == painter.stable
+  prove kept == painter.herd[gentle_move(before.view(seat)).keep]
+}
+
 pub fn Session.answer(edit self, line: [u8]) -> Text {
   spec reply = replies.parse(line, (old @game).painters[player].herd, old @chosen)
 
@@ -158,6 +174,19 @@ pub fn Session.answer(edit self, line: [u8]) -> Text {
     if reply is :play(_) and rival_at(seat) is some(rival) {
       was_played_out(rival.move_in(@style, (old @game).view(seat)), seat, old @game, @game)
     }
+  }
+
+  // A gentle rival never keeps a horse when another in its herd would add more to its score.
+  claim every seat, painter in (old @game).painters {
+    if reply is :play(_) and @style is :gentle and seat != player {
+      kept = @game.painters[seat].stable[painter.stable.size]
+      every other in painter.herd {
+        score(painter.stable + [other]) <= score(painter.stable + [kept])
+      }
+    }
+  } by {
+    prove was_played_out(gentle_move((old @game).view(seat)), seat, old @game, @game)
+    gentle_rival_keeps_the_best(seat, old @game, @game)
   }
 
   // A slip neither loses what's been chosen nor ends the game.
