@@ -111,8 +111,9 @@ final score, less the best score of the same horses without the dapples that the
   your stable, or of the one that you pass to. For every size of herd, they're for the horse in a
   state in which allowed moves could bring it to that stable, with the fewest dapples that they
   could. For the dapple question, the first of those moves is yours, with or without your dapple on
-  that horse. That the questions show the hints for your seat, each beside the right horse and in the
-  right column, is only tested, and so is which two moves the dapple question compares.
+  that horse. At both questions, every hint is worked out for your own seat: from your herd, your
+  stable and the stable that you pass to. That each is shown beside the right horse and in the right
+  column is only tested, and so is which two moves the dapple question compares.
 - **Asking the coach.** `advice` and `plans` are understood at every question. They leave the table,
   the list of moves and your chosen horse or waiting move as they were. Their answers are worked out
   from just the round, the stables, your herd, the herds that you passed and the horse that you've

@@ -5,6 +5,7 @@ import ./horses { Horse }
 import ./moves { Move }
 import ./recollection { change_since_passed }
 import ./replies { Mistake, letter }
+import ./scoring
 import ./standings { columns, painter_name, player, stables_grid }
 
 pub fn turn_heading(game: Game) -> Text {
@@ -24,6 +25,10 @@ fn gain(points: Int) -> Text {
 }
 
 pub fn ask_keep(game: Game) -> Text {
+  // Every hint is for the player's own seat, and no points are worked out in any other way.
+  claim before keep_hint(seen, _) { seen == game.view(player) }
+  claim never uses scoring.best_grouping except [keep_hint]
+
   view = game.view(player)
   neighbor = neighbor_name(game)
   var rows: List<List<Text>> = [["", "horse", "", "", "for you", "for {neighbor}"]]
@@ -53,6 +58,11 @@ pub fn ask_keep(game: Game) -> Text {
 }
 
 pub fn ask_dapple(game: Game, keep: Size) -> Text {
+  // Every hint is for the player's own seat, and no points are worked out in any other way.
+  claim before points_if_passed(seen, _, _) { seen == game.view(player) }
+  claim before points_if_back(seen, _, _) { seen == game.view(player) }
+  claim never uses scoring.best_grouping except [points_if_passed, points_if_back]
+
   view = game.view(player)
   kept = view.herd[keep]
   var rows: List<List<Text>> = [["", "horse", ""] + dapple_headings(view, neighbor_name(game))]
