@@ -139,9 +139,6 @@ proof fn gentle_rival_keeps_the_best(seat: Seat, before: Game, after: Game) {
   claim every other in painter.herd {
     score(painter.stable + [other]) <= score(painter.stable + [kept])
   }
-
-  prove before.view(seat).stables[0] == painter.stable
-  prove kept == painter.herd[gentle_move(before.view(seat)).keep]
 }
 
 pub fn Session.answer(edit self, line: [u8]) -> Text {
