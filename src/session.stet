@@ -1,6 +1,6 @@
 // One sitting at the table. It takes the player's lines, and returns the text to print.
 import ./coach { advice }
-import ./game { Game, Seat, herd_size, seats, was_painted, was_played }
+import ./game { Game, Painter, Seat, herd_size, seats, was_painted, was_played }
 import ./gentle { gentle_move }
 import ./horses { Horse, looks_of }
 import ./moves { Move }
@@ -129,16 +129,21 @@ pub spec fn was_played_out(move: Move, seat: Seat, before: Game, after: Game) ->
     and was_painted(move, painter, after.painters[seat])
 }
 
-proof fn gentle_rival_keeps_the_best(seat: Seat, before: Game, after: Game) {
-  spec painter = before.painters[seat]
+// No horse that the painter held would have added more to its score than the one that it kept next.
+spec fn kept_the_best(before: Painter, after: Painter) -> Bool {
+  opaque
 
-  require not painter.herd.is_empty()
+  kept = after.stable.get(before.stable.size) else return false
+  every other in before.herd {
+    score(before.stable + [other]) <= score(before.stable + [kept])
+  }
+}
+
+proof fn gentle_rival_keeps_the_best(seat: Seat, before: Game, after: Game) {
+  require not before.painters[seat].herd.is_empty()
   require was_played_out(gentle_move(before.view(seat)), seat, before, after)
 
-  spec kept = after.painters[seat].stable[painter.stable.size]
-  claim every other in painter.herd {
-    score(painter.stable + [other]) <= score(painter.stable + [kept])
-  }
+  claim kept_the_best(before.painters[seat], after.painters[seat])
 }
 
 pub fn Session.answer(edit self, line: [u8]) -> Text {
@@ -174,12 +179,9 @@ pub fn Session.answer(edit self, line: [u8]) -> Text {
   }
 
   // A gentle rival never keeps a horse when another in its herd would add more to its score.
-  claim every seat, painter in (old @game).painters {
+  claim every seat in 0..seats {
     if reply is :play(_) and @style is :gentle and seat != player {
-      kept = @game.painters[seat].stable[painter.stable.size]
-      every other in painter.herd {
-        score(painter.stable + [other]) <= score(painter.stable + [kept])
-      }
+      kept_the_best((old @game).painters[seat], @game.painters[seat])
     }
   } by {
     prove was_played_out(gentle_move((old @game).view(seat)), seat, old @game, @game)
