@@ -183,9 +183,6 @@ pub fn Session.answer(edit self, line: [u8]) -> Text {
     if reply is :play(_) and @style is :gentle and seat != player {
       kept_the_best((old @game).painters[seat], @game.painters[seat])
     }
-  } by {
-    prove was_played_out(gentle_move((old @game).view(seat)), seat, old @game, @game)
-    gentle_rival_keeps_the_best(seat, old @game, @game)
   }
 
   // A slip neither loses what's been chosen nor ends the game.
@@ -256,6 +253,15 @@ fn play_out(edit game: Game, style: Style, move: Move) -> Text {
     if rival_at(seat) is some(rival) {
       was_played_out(rival.move_in(style, (old game).view(seat)), seat, old game, game)
     }
+  }
+
+  claim every seat in 0..seats {
+    if style is :gentle and seat != player {
+      kept_the_best((old game).painters[seat], game.painters[seat])
+    }
+  } by {
+    prove was_played_out(gentle_move((old game).view(seat)), seat, old game, game)
+    gentle_rival_keeps_the_best(seat, old game, game)
   }
 
   news = "\n{play_turn(edit game, style, move)}\n"
