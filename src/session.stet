@@ -260,7 +260,6 @@ fn play_out(edit game: Game, style: Style, move: Move) -> Text {
       kept_the_best((old game).painters[seat], game.painters[seat])
     }
   } by {
-    prove was_played_out(gentle_move((old game).view(seat)), seat, old game, game)
     gentle_rival_keeps_the_best(seat, old game, game)
   }
 
