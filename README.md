@@ -77,7 +77,6 @@ final score, less the best score of the same horses without the dapples that the
   is the sum of its teams' points, and no legal grouping scores more. That the teams and their points
   match the table above is only tested.
 - **The winners** are exactly the painters whose whole stable scores at least as much as every other.
-  The sentence that names them and their score is only tested.
 - **Turns.** In a turn, each painter's stable gains the horse that it chose and changes in no other
   way. The rest of its herd goes to its neighbor unchanged, except for one more dapple on the horse
   that it chose, if any is left. Dealing leaves the stables alone, and the second round passes the
@@ -96,42 +95,44 @@ final score, less the best score of the same horses without the dapples that the
 - **Memory.** Each herd that a painter passes is added to its memory, as it left it, and nothing else
   is. A rival is given all of that memory, and a deal clears it. That the usual rivals make use of it
   is only tested.
-- **Your moves.** A move that's read from your typing is an allowed one, and it's the one that's
-  played. It's played only by a line that gives both its letters, or by an empty or blank line while
-  it's waiting, and an empty line always plays it then. No move begins to wait without being shown.
-  Any other line leaves the table as it was, and a line that's refused also keeps the horse or the
-  move that you had chosen. The only line that leaves the game early is `quit`. What a single letter
-  chooses is only tested, and so are the words that show a move, and the loop that reads the lines.
+- **Your moves.** A move is played only by a line that gives both its letters, or by a blank line
+  after the move has been shown. Enter always plays it then. It's an allowed move, and it's played as
+  it was read. Any other line leaves the table as it was, and a line that's refused also keeps the
+  horse or the move that you had chosen. The only line that leaves the game early is `quit`. That
+  the letters of an allowed move are accepted is only tested, and so are what a single letter chooses
+  and the loop that reads the lines.
 - **Going on.** Each move that you play is listed, and nothing else is. The letters for any unfinished
   game are accepted, and with the same cards and style of rivals they lead to the very table that you
   left, with everyone's memory. Moves are accepted only if there are at most 17 pairs of letters, each
-  allowed on its turn. Printing the options, reading the command line and dealing from the seed are
-  only tested.
-- **Hints.** The points that are worked out for a horse are what it would add to the best score of
-  your stable, or of the one that you pass to. For every size of herd, they're for the horse in a
-  state in which allowed moves could bring it to that stable, with the fewest dapples that they
-  could. For the dapple question, the first of those moves is yours, with or without your dapple on
-  that horse. At both questions, every hint is worked out for your own seat: from your herd, your
-  stable and the stable that you pass to. That each is shown beside the right horse and in the right
-  column is only tested, and so is which two moves the dapple question compares.
+  allowed on its turn. Reading the command line and dealing from the seed are only tested.
+- **Hints.** A hint's points are what the horse would add to the best score of your stable, or of
+  the one that you pass to. They count the dapples that it can't avoid on its way there, and no others
+  but the one that you're choosing. At both questions, every hint is worked out for your own seat.
+  That the dapple question compares the right two moves, with and without your dapple on that horse,
+  is only tested.
 - **Asking the coach.** `advice` and `plans` are understood at every question. They leave the table,
   the list of moves and your chosen horse or waiting move as they were. Their answers are worked out
   from just the round, the stables, your herd, the herds that you passed and the horse that you've
   chosen, and the compiler ensures that they can consult nothing else.
-- **Advice.** The coach's move is allowed, and keeps the horse that it's told you've chosen. Its
-  numbers are worked out as the hints are. That it's Otto's move but for the forced dapple is only
-  tested, and so is which hints are shown with it.
+- **Advice.** The move that the coach works out is allowed, and keeps any horse that it's asked to
+  keep. The rest is only tested: that it's asked to keep the horse that you chose, that its move is
+  Otto's but for the forced dapple, and that the numbers in its advice are true.
 - **Plans.** A plan's points are what that horse would add to your best score after the one that you
   keep, and that's more than it would add now. None is gold 0, or of a coat whose cards would all be
-  in stables. Every other such horse is found, and one is only dropped for three that have at least
-  as many points. The ! marks, the order and the rows that plans are shown in are only tested.
+  in stables. Every other such horse is found, and none is passed over for one with fewer points.
+  That a row never repeats a plan in place of another is only tested, and so are the order and the
+  ! marks.
 - **What the dapples did.** The number for a painter and a stable is that stable's best score, less
-  the best score of the same horses without that painter's dapples. Which cell it's printed in, and
-  when, is only tested.
+  the best score of the same horses without that painter's dapples.
 
-The deck, the usual rivals' judgment and all that's printed are only tested. Whole games, against both
-styles of rivals, are compared with a plain model of the table, turn by turn: what each painter knows,
-and the hints, stables, teams, memory, advice, plans, news and last table on the screen. That no line
-is wider than 80 columns is tested on whole games, on lopsided stables, and on the longest names with
-the most dapples. The proofs cover calls that return. Overflow, indexes and what each function
-requires of its caller are checked at run time.
+The proofs are about what's worked out. All that's printed is only tested: the words, when they're
+shown, and that each number is in the right row and column. So are the deck and the usual rivals'
+judgment.
+
+Whole games, against both styles of rivals, are compared with a plain model of the table, turn by
+turn: what each painter knows, and the hints, stables, teams, memory, advice, plans, news and last
+table on the screen. That no line is wider than 80 columns is tested on whole games, on lopsided
+stables, and on the longest names with the most dapples.
+
+The proofs don't rule out a crash. Overflow, indexes and what each function requires of its caller
+are checked at run time.
