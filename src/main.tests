@@ -169,6 +169,17 @@ test "from a herd of five, a hint counts the dapple that's gained on the way bac
   })
 }
 
+test "against gentle rivals, the top row's hint counts their three dapples" with scenarios {
+  with_tool(() => {
+    // The player keeps a bay 2, and Bonnie can only come back as a bay 4 or a bay 5.
+    rows = run_command("--seed 1138 --gentle --moves hahagf", input: "a\n").stdout
+      .lines()
+      .filter(line => line.contains("Bonnie") and line.contains(">"))
+      .map(line => copy line)
+    expect rows == ["  b  Bonnie   bay 1 > 2       -               -"]
+  })
+}
+
 const rules: [u8] = embed "rules.txt"
 const transcripts = embed "transcripts/"  // Each has all that follows the opening rules.
 
@@ -236,6 +247,14 @@ test "the owner's transcripts of gentle games are printed exactly" with scenario
         "g a\ne a\nadvice\ng\nd\n\ng d\ne a\nadvice\nb\na\n\na b\nb c\nb a\n"
           + "i c\nd b\ne a\nadvice\na\nb\n\nmemory\nteams\nc a\nc d\nd b\na b\na b\n",
       ),
+      ("gentle_top_row.txt", 1138, "--seed 1138 --gentle --moves hahagf", "a\nadvice\nquit\n"),
+      (
+        "gentle_five_and_four.txt",
+        37,
+        "--seed 37 --gentle --moves jagagcdadcdebccaabecfehgeacf",
+        "a\nback\nb\nback\na b\na\nquit\n",
+      ),
+      ("gentle_marks.txt", 2, "--seed 2 --gentle --moves gffaeaed", "memory\nplans\nquit\n"),
     )
     stdout = whole_transcript("seed {seed}, gentle rivals", file)
     expect run_command(options, input: typed) == CommandResult { exit_code: 0, stdout }

@@ -103,6 +103,8 @@ Keep which horse?
   f  Nettle   chestnut 2 > 3  -          -
   h  Acorn    gray 1 > 2      -          -
 
+Each gentle rival either keeps the top horse or dapples it.
+Its points if it comes back count three more dapples in all.
 You're keeping Bramble. Dapple which horse?
 
 You're keeping Bramble (gray 0), and dappling Pebble (to black 3).
@@ -214,6 +216,8 @@ Keep which horse?
 
 The horse that comes back has to gain a dapple on its way.
 The points if it comes back count that dapple.
+Each gentle rival either keeps the top horse or dapples it.
+Its points if it comes back count three more dapples in all.
 You're keeping Magpie. Dapple which horse?
 
 You're keeping Magpie (gray 0), and dappling Sparrow (to chestnut 2).
@@ -454,6 +458,7 @@ The coach would play a b.
   Keep Holly (black 3) for +5.
   Dapple Barley (to black 1).
     for Wren: spoils +2 to +0
+    if it comes back: spoils +6 to +0
 
      horse                     for you  for Wren
   a  Holly    black 3     ***  +5       +2
@@ -468,13 +473,15 @@ This herd goes to Wren, and 3 of it will come back to you.
 Keep which horse?
 
      horse                    for Wren         if it comes back
-  b  Barley   black 0 > 1     spoils +2 to +0  -
+  b  Barley   black 0 > 1     spoils +2 to +0  spoils +6 to +0
   c  Pepper   chestnut 0 > 1  -                spoils +6 to +0
   d  Thistle  chestnut 2 > 3  -                -
   e  River    gray 0 > 1      -                improves to +4
   f  Briar    gray 1 > 2      -                improves to +7
   g  Fern     gray 3 > 4      -                spoils +4 to +0
 
+Each gentle rival either keeps the top horse or dapples it.
+Its points if it comes back count three more dapples in all.
 You're keeping Holly. Dapple which horse?
 
 You're keeping Holly (black 3), and dappling Barley (to black 1).
