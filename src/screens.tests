@@ -79,6 +79,14 @@ fn effect(stable: [Horse], horse: Horse) -> Text {
   }
 }
 
+// How the horse at this position of the player's herd could come back, if it isn't dappled now.
+fn coming_back(referee: Referee, keep: Int, at: Int) -> Horse {
+  herd = referee.herds[0]
+  is_first = every earlier in 0..at { earlier == keep }
+  if referee.style is :gentle and is_first { return dappled(dappled(dappled(herd[at]))) }
+  if herd.size == 5 { dappled(herd[at]) } else { herd[at] }
+}
+
 fn dapple_screen(referee: Referee, keep: Int) -> Text {
   neighbor = referee.neighbor(0)
   herd = referee.herds[0]
@@ -88,14 +96,18 @@ fn dapple_screen(referee: Referee, keep: Int) -> Text {
     text += "\n{letter(at)} {horse.name} {label(horse.look)} > {horse.look.dapples + 1}"
     text += " {effect(referee.stables[neighbor], horse)}"
     if herd.size > 4 {
-      returned = if herd.size == 5 { dappled(horse) } else { horse }
-      text += " {effect(referee.stables[0] + [herd[keep]], returned)}"
+      text += " {effect(referee.stables[0] + [herd[keep]], coming_back(referee, keep, at))}"
     }
   }
 
   if herd.size == 5 {
     text += "\nThe horse that comes back has to gain a dapple on its way."
     text += "\nThe points if it comes back count that dapple."
+  }
+
+  if referee.style is :gentle and herd.size >= 5 {
+    text += "\nEach gentle rival either keeps the top horse or dapples it."
+    text += "\nIts points if it comes back count three more dapples in all."
   }
 
   "{text}\nYou're keeping {herd[keep].name}. Dapple which horse?"
@@ -136,7 +148,7 @@ fn advice_screen(referee: Referee, kept: Size?) -> Text {
   }
 
   if herd.size > 4 {
-    returned = if herd.size == 5 { dappled(herd[dapple]) } else { herd[dapple] }
+    returned = coming_back(referee, keep, dapple)
     text += "\nif it comes back: {effect(referee.stables[0] + [herd[keep]], returned)}"
   }
 
@@ -145,14 +157,23 @@ fn advice_screen(referee: Referee, kept: Size?) -> Text {
 
 // How each horse that the player has seen could come back, if it kept the one at this position.
 fn seen_coming_back(referee: Referee, keep: Int) -> List<Look> {
-  var herd = referee.herds[0], seen = List<Look>()
-  herd.remove(keep)
-  for at, holder in [referee.neighbor(2), 2, referee.neighbor(0), 0] {
+  var seen = List<Look>()
+  for at in 0..referee.herds[0].size {
+    if at != keep and referee.herds[0].size > 4 { seen.push(coming_back(referee, keep, at).look) }
+  }
+
+  for at, holder in [referee.neighbor(2), 2, referee.neighbor(0)] {
+    turns = at + 1
     remembered = referee.herds[holder].filter_map(horse => as_left(referee, horse))
-    returning = (if holder == 0 { referee.herds[0].size } else { remembered.size }) - (at + 1)
-    for horse in if holder == 0 { herd } else { remembered } {
-      if returning == 1 { seen.push(dappled(horse).look) }
-      if returning > 1 { seen.push(horse.look) }
+    if remembered.size <= turns { continue }
+    for place, horse in remembered {
+      if referee.style is :gentle and place == 0 {
+        // This peeks at the dapples that it really has by now, which the player has to work out.
+        real = referee.herds[holder][0].look
+        seen.push(Look { ..real, dapples: real.dapples + turns })
+      } else {
+        seen.push(if remembered.size == turns + 1 { dappled(horse).look } else { horse.look })
+      }
     }
   }
 
@@ -342,5 +363,34 @@ test "all game long, every screen is true" {
       "You dapple {target.name} (now {target.look.coat.name} {target.look.dapples + 1}).",
     )
     expect text == "{lines.join("\n")}\n{after_news(session, referee)}"
+  }
+}
+
+test "against gentle rivals, the top row's hint is for the horse that does come back" (seed: u32) {
+  set_time_limit(120s)
+  var session = Session(deck.shuffled(seed), :gentle), rng = random.new(seed)
+
+  // By the horse's name: its row, the stable that the row is for, and whether it was then dappled.
+  var hinted = Map<Text, (Text, List<Horse>, Bool)>()
+  while rng.choice(allowed_moves(session.game.painters[0].herd)) is some(move) {
+    Move { keep, dapple: some(dapple) } = move else panic("the last horse is never asked about")
+    herd = session.game.painters[0].herd
+    if herd.size > 4 {
+      top = if keep == 0 { 1 } else { 0 }
+      row = squeezed(session.answer(letter(keep))).lines()[1]
+      stable = session.game.painters[0].stable + [herd[keep]]
+      hinted[herd[top].name] = (row, stable, dapple == top)
+    }
+
+    _ = session.answer("{letter(keep)} {letter(dapple)}")
+
+    // The last horse of a round goes straight to the stable.
+    painter = session.game.painters[0]
+    for horse in painter.herd + painter.stable.last_items(1) {
+      (row, stable, was_dappled) = hinted.swap_remove(horse.name) else continue
+      var spared = copy horse
+      if was_dappled { spared.look.dapples -= 1 }
+      expect row.ends_with(" {effect(stable, spared)}")
+    }
   }
 }
