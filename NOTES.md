@@ -15,11 +15,13 @@ None.
 7. A rival remembers every herd that it has passed this round.
 8. The winner has the best score.
 9. The hints are true: each, in every column and for every size of herd, is what that horse would
-   add to that stable, in a state in which it could really get there.
+   add to that stable, in a state in which it could really get there. No hint or `!` leaves out a
+   dapple that gentle rivals are sure to put on a herd's first horse. On other horses, only a
+   forced dapple is counted.
 10. A game that I take up again goes on exactly as if I'd never left, with everyone's memory intact.
 11. No line of the game is wider than 80 columns.
-12. The coach never peeks. Its advice and plans depend only on the stables, and on the herds that
-    I've held.
+12. The coach never peeks. Its advice and plans depend only on the stables, the herds that I've held
+    and whether the rivals are gentle.
 13. Asking the coach changes nothing: my chosen horse or waiting move stays, and the game goes on as
     if I hadn't asked.
 14. The coach's move is always allowed, and every number that it shows is true of the best grouping.
@@ -35,7 +37,8 @@ None.
 - A choice with only one answer isn't asked: the dapple in a herd of two, and the last horse, which
   is kept with nothing painted.
 - Whenever the dapple question is shown for a herd of five, two lines above it say that the horse
-  that comes back has to gain a dapple, and that its points count it.
+  that comes back has to gain a dapple, and that its points count it. With `--gentle` and five or
+  more horses, two lines just above the question say that the top horse's points count three dapples.
 - Painters who tie for the top score share the win.
 - Rare horses may also form pairs, larger matches and parades of their own coat, but not rainbows.
 - A horse can gain any number of dapples.
@@ -48,8 +51,9 @@ None.
 - `t` and `m` are short for `teams` and `memory`, and `help` and `?` mean `rules`. `advice` and
   `plans` have no short forms.
 - `advice` shows the move that the usual Otto would make in my seat, ties included and even with
-  `--gentle`, except that the coach expects any horse that comes back to me alone to have gained its
-  forced dapple. That goes for this herd and for those that I've passed. The rivals don't expect it.
+  `--gentle`, except that the coach expects a horse back with the dapples that a `!` counts. That
+  goes for this herd and for those that I've passed. The rivals don't expect them. The coach guesses
+  who keeps what from the horses as I left them, and a horse doesn't become first by such a guess.
   Once I've chosen a horse, or a move is waiting, the coach picks among the moves that keep that horse.
 - Advice leaves out "for +0", and any hint of the dappled horse that's "-" or wouldn't be shown at
   the dapple question, so both with two horses left.
@@ -57,8 +61,9 @@ None.
   that would add more to my stable after I kept that horse than it would now, and its points are what
   it would add after. Gold 0 is left out, and so is a coat whose cards would then all be in stables.
 - A plan is marked if a horse that `memory` lists, or another of this herd, could come back as
-  exactly that, with one more dapple if it comes back alone and otherwise with none. None of a herd
-  of four or fewer in my hand comes back.
+  exactly that. With `--gentle`, each herd's first horse has the dapples that README.md gives. Any
+  other has one more if it comes back alone, and otherwise none. None of a herd of four or fewer in
+  my hand comes back.
 - A row shows three plans at most, or "-". Most points come first, then marked ones, then coats in
   the grid's order, then fewer dapples.
 - Between the final team sheets and the winner, a table shows each final score less the best score of

@@ -20,6 +20,12 @@ points for your neighbor count that dapple. From a herd of five, the one horse t
 gain a dapple on its way, so its points "if it comes back" count that one, both without your own
 dapple and with it.
 
+Each gentle rival either keeps the first horse of a herd or dapples it. So with `--gentle`, the first
+horse that you pass on, and the first that `memory` lists for each herd, can come back only with three
+more dapples than you left on it, or two if the second rival has kept a horse from in front of it. That
+includes any forced dapple. "If it comes back", the ! marks and the coach all count these. The other
+horses are counted as in a usual game, though a rival may still dapple them.
+
 | Type | To |
 |-|-|
 | `advice` | see the move that the coach would play |
@@ -59,8 +65,8 @@ when you leave include `--gentle`, and without it the same moves would lead to a
 `advice` and `plans` work at every question, and change nothing. The coach knows only what you do.
 
 `advice` shows the move that the usual Otto would make in your seat, even with `--gentle`, except that
-the coach expects a horse that comes back to you alone to have gained its forced dapple. Once you've
-chosen a horse, it picks among the moves that keep that one.
+the coach expects a horse to come back with the dapples that it's sure to gain. Once you've chosen a
+horse, it picks among the moves that keep that one.
 
 `plans` lists up to three horses to look for beside each horse of your herd: those that would add
 more to your stable once you kept it than they would now. "black 2 +7!" means that a black 2 would

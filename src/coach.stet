@@ -6,21 +6,21 @@ import ./hints { keep_hint }
 import ./moves { Move, allowed_moves }
 import ./questions { dapple_headings, dapple_hints }
 import ./replies { letter }
-import ./rivals { Rival }
+import ./rivals { Rival, Style }
 
 // Otto's move in the player's seat, among those that keep any horse that's been chosen. Unlike
-// Otto, the coach knows that a horse that comes back alone has to gain a dapple.
-pub fn advised_move(view: View, kept: Size?) -> Move uses nothing {
+// Otto, the coach counts the dapples that a horse is sure to gain before it comes back.
+pub fn advised_move(view: View, style: Style, kept: Size?) -> Move uses nothing {
   claim result.is_allowed(view.herd)
   claim if kept is some(keep) { result.keep == keep }
 
   moves = allowed_moves(view.herd).filter(move => kept is none or kept == move.keep)
-  Rival.otto.best_of(moves, view, Forecast(view, counts_forced_dapple: true))
+  Rival.otto.best_of(moves, view, Forecast(view, coaching_against: style))
 }
 
 // The coach's move, with the hints that the questions show for it.
-pub fn advice(view: View, neighbor: Str, kept: Size?) -> Text uses nothing {
-  Move { keep, dapple: some(dapple) } = advised_move(view, kept) else {
+pub fn advice(view: View, style: Style, neighbor: Str, kept: Size?) -> Text uses nothing {
+  Move { keep, dapple: some(dapple) } = advised_move(view, style, kept) else {
     panic("the last horse is never asked about")
   }
 
@@ -37,7 +37,7 @@ pub fn advice(view: View, neighbor: Str, kept: Size?) -> Text uses nothing {
   // With two horses left, there's no dapple question.
   if view.herd.size > 2 {
     headings = dapple_headings(view, neighbor)
-    for column, hint in dapple_hints(view, keep, dapple) {
+    for column, hint in dapple_hints(view, style, keep, dapple) {
       if hint != "-" { lines.push("    {headings[column]}: {hint}") }
     }
   }

@@ -1,4 +1,5 @@
 import ./helpers { looks, named }
+import ./horses { Horse }
 
 // The next painter collects bay 0, the one after it gray 0, and the last one black 0.
 fn collectors() -> View {
@@ -11,10 +12,12 @@ fn collectors() -> View {
   View { herd: [], passed: [], stables }
 }
 
+fn passed(herd: Str) -> PassedHerd { PassedHerd { horses: named(herd) } }
+
 test "each of the other painters is expected to take what it collects" {
   var forecast = Forecast(collectors())
-  expect forecast.survivors(looks("black 0, chestnut 2, gray 0, bay 0")) == looks("chestnut 2")
-  expect forecast.survivors(looks("black 0, gray 0, bay 0")).is_empty()
+  expect forecast.survivors(passed("black 0, chestnut 2, gray 0, bay 0")) == looks("chestnut 2")
+  expect forecast.survivors(passed("black 0, gray 0, bay 0")).is_empty()
 }
 
 test "a remembered horse is crossed off once it's in a stable, even if it was dappled since" {
@@ -27,13 +30,13 @@ test "a remembered horse is crossed off once it's in a stable, even if it was da
 }
 
 test "the forced dapple is only counted on a horse that comes back alone" {
-  var forecast = Forecast(collectors(), counts_forced_dapple: true)
+  var forecast = Forecast(collectors(), coaching_against: :usual)
   (herd, expected) = each(
     ("black 0, gray 0, bay 0", ""),
     ("black 0, chestnut 2, gray 0, bay 0", "chestnut 3"),
     ("black 0, chestnut 2, gray 0, bay 0, bay 5", "chestnut 2, bay 5"),
   )
-  expect forecast.survivors(looks(herd)) == looks(expected)
+  expect forecast.survivors(passed(herd)) == looks(expected)
 }
 
 test "a remembered horse that comes back alone gains one dapple, wherever its herd is now" {
@@ -41,7 +44,7 @@ test "a remembered horse that comes back alone gains one dapple, wherever its he
   turns_since = each(0..3)
   var view = View { ..collectors(), passed: [herd] + List.filled(turns_since, List<Horse>()) }
   for at in 0..turns_since { view.stables[at + 1].push(herd[at]) }
-  var forecast = Forecast(view, counts_forced_dapple: true)
+  var forecast = Forecast(view, coaching_against: :usual)
   expect forecast.expected_back(view) == looks("chestnut 3")
 }
 
@@ -57,5 +60,26 @@ test "a remembered herd only loses horses to the painters who have yet to pick f
     each((0, "chestnut 2"), (1, "bay 0, chestnut 2"), (2, "bay 0, gray 0, chestnut 2"))
   view = View { ..collectors(), passed: [herd] + List.filled(turns_since, List<Horse>()) }
   var forecast = Forecast(view)
+  expect forecast.expected_back(view) == looks(expected)
+}
+
+test "against gentle rivals, the first horse gains three dapples, if it's expected back" {
+  var forecast = Forecast(collectors(), coaching_against: :gentle)
+  (herd, expected) = each(
+    ("chestnut 2, black 0, gray 0, bay 0", "chestnut 5"),
+    ("chestnut 2, black 0, gray 0, bay 0, bay 5", "chestnut 5, bay 5"),
+    ("bay 0, chestnut 2, gray 0, black 0", "chestnut 3"),
+    ("bay 0, chestnut 2, gray 0, black 0, bay 5", "chestnut 2, bay 5"),
+  )
+  expect forecast.survivors(passed(herd)) == looks(expected)
+}
+
+test "a remembered horse gains only two if the second gentle rival kept one from in front of it" {
+  herd = named("gray 7, chestnut 2, bay 7, black 0", "Passed")
+  (first_kept, second_kept, expected) = each((0, 2, "chestnut 5"), (2, 0, "chestnut 4"))
+  var view = View { ..collectors(), passed: [herd, [], []] }
+  view.stables[1].push(herd[first_kept])
+  view.stables[2].push(herd[second_kept])
+  var forecast = Forecast(view, coaching_against: :gentle)
   expect forecast.expected_back(view) == looks(expected)
 }

@@ -2,8 +2,10 @@
 part hints_lemmas
 
 import ./game { Game, View, seats }
-import ./horses { Horse, looks_of }
+import ./horses { Horse, Look, looks_of }
 import ./moves { Move }
+import ./recollection { PassedHerd }
+import ./rivals { Style }
 import ./scoring { points_added }
 import ./standings { player, score }
 
@@ -38,13 +40,13 @@ pub fn points_if_passed(view: View, move: Move, at: Size) -> Int {
 }
 
 // What it would add to the player's own stable, beside the horse that's kept, if it came back.
-pub fn points_if_back(view: View, move: Move, at: Size) -> Int {
+pub fn points_if_back(view: View, style: Style, move: Move, at: Size) -> Int {
   claim result == worth(
     view.stables[0] + [view.herd[move.keep]],
-    after_passes(move.hand_on(view.herd), move.new_position(at), seats - 1),
+    as_returned(PassedHerd { horses: move.hand_on(view.herd) }, move.new_position(at), style),
   )
 
-  horse = after_passes(move.hand_on(view.herd), move.new_position(at), seats - 1)
+  horse = as_returned(PassedHerd { horses: move.hand_on(view.herd) }, move.new_position(at), style)
   worth(view.stables[0] + [view.herd[move.keep]], horse)
 }
 
@@ -63,8 +65,20 @@ spec fn dapples_gained(herd: [Horse], at: Int, moves: [Move]) -> Int? {
   if move.dapple == at { later + 1 } else { later }
 }
 
+// The horse at this position as it could come back. The hints, the ! marks and the coach all go by
+// this.
+pub fn as_returned(herd: PassedHerd, at: Size, style: Style) -> Horse {
+  if style is :usual or at > 0 { return after_passes(herd.horses, at, herd.picks_left) }
+
+  // Each gentle rival keeps or dapples the first horse. If the second kept one from in front of
+  // this horse, then the first rival's dapple didn't reach it.
+  horse = herd.horses[0]
+  dapples = horse.look.dapples + if herd.was_first_shielded { 2 } else { 3 }
+  Horse { ..horse, look: Look { ..horse.look, dapples } }
+}
+
 // The horse at this position after so many passes, with no dapple that could be avoided.
-pub fn after_passes(herd: [Horse], at: Size, passes: Size) -> Horse {
+fn after_passes(herd: [Horse], at: Size, passes: Size) -> Horse {
   require at < herd.size, 1 <= passes < herd.size
 
   spec added = result.look.dapples - herd[at].look.dapples

@@ -1,11 +1,12 @@
 // What keeping a horse would set up. All of it is worked out from a View, so it can't peek.
 import ./deck { card_count, fewest_dapples }
 import ./game { View, seats }
-import ./hints { after_passes }
+import ./hints { as_returned }
 import ./horses { Coat, Horse, Look, looks_of }
 import ./questions { comes_back }
-import ./recollection { listed_in_memory }
+import ./recollection { PassedHerd, listed_in_memory }
 import ./replies { letter }
+import ./rivals { Style }
 import ./scoring { points_added }
 import ./standings { columns }
 
@@ -14,10 +15,10 @@ data Plan { look: Look, points: Int, is_marked: Bool }
 
 const plans_shown = 3
 
-pub fn plans_table(view: View) -> Text uses nothing {
+pub fn plans_table(view: View, style: Style) -> Text uses nothing {
   var rows: List<List<Text>> = [["", "horse", "", "would set up"]]
   for at, horse in view.herd {
-    plans = best_plans(view, at).map(plan => plan.label())
+    plans = best_plans(view, style, at).map(plan => plan.label())
     shown = if plans.is_empty() { "-" } else { plans.join(", ") }
     rows.push(["{letter(at)}", horse.name, horse.look.label(), shown])
   }
@@ -39,7 +40,9 @@ spec fn can_be_sought(look: Look, view: View, kept: Horse) -> Bool {
 }
 
 // The best plans that keeping the horse at this position would set up.
-fn best_plans(view: View, keep: Size) -> List<Plan> { best_of(all_plans(view, keep)) }
+fn best_plans(view: View, style: Style, keep: Size) -> List<Plan> {
+  best_of(all_plans(view, style, keep))
+}
 
 fn best_of(plans: [Plan]) -> List<Plan> {
   claim result.size == min(plans.size, 3), every plan in result { plans.has(plan) }
@@ -54,7 +57,7 @@ fn best_of(plans: [Plan]) -> List<Plan> {
     .first_items(plans_shown)
 }
 
-fn all_plans(view: View, keep: Size) -> List<Plan> {
+fn all_plans(view: View, style: Style, keep: Size) -> List<Plan> {
   spec without = looks_of(view.stables[0])
   spec with_kept = looks_of(view.stables[0] + [view.herd[keep]])
   claim every plan in result {
@@ -78,7 +81,7 @@ fn all_plans(view: View, keep: Size) -> List<Plan> {
 
   now = looks_of(view.stables[0])
   after = looks_of(view.stables[0] + [view.herd[keep]])
-  seen = could_come_back(view, keep)
+  seen = could_come_back(view, style, keep)
   candidates(view, keep).filter_map(look => {
     points = points_added(after, look)
     if points <= points_added(now, look) { return none }
@@ -121,18 +124,15 @@ fn is_used_up(coat: Coat, view: View, kept: Horse) -> Bool {
 }
 
 // How the rest of this herd, and the horses that `memory` lists, could come back to the player.
-fn could_come_back(view: View, keep: Size) -> List<Look> {
-  var looks = List<Look>()
+fn could_come_back(view: View, style: Style, keep: Size) -> List<Look> {
+  var herds = List<PassedHerd>()
   if comes_back(view.herd) {
-    for at in 0..view.herd.size {
-      if at != keep { looks.push(after_passes(view.herd, at, seats).look) }
-    }
+    herds.push(PassedHerd { horses: view.herd[..keep] + view.herd[keep + 1..] })
   }
 
   for passes in 1..seats {
-    herd = listed_in_memory(view, passes) else continue
-    for at in 0..herd.size { looks.push(after_passes(herd, at, seats - passes).look) }
+    if listed_in_memory(view, passes) is some(herd) { herds.push(herd) }
   }
 
-  looks
+  herds.flat_map(herd => List.filled_by(herd.horses.size, at => as_returned(herd, at, style).look))
 }

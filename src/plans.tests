@@ -5,7 +5,9 @@ fn view_of(herd: Str, own: Str = "") -> View {
 }
 
 // The plans for the first horse of the herd.
-fn plans_of(view: View) -> Text { best_plans(view, 0).map(plan => plan.label()).join(", ") }
+fn plans_of(view: View) -> Text {
+  best_plans(view, :usual, 0).map(plan => plan.label()).join(", ")
+}
 
 fn set_up_by(horse: Str, own: Str) -> Text { plans_of(view_of(horse, own)) }
 
@@ -55,7 +57,7 @@ test "a remembered horse gains a dapple only if it comes back alone" {
   turns_since = each(0..3)
   var view = View { ..view_of("black 0"), passed: [herd] + List.filled(turns_since, List<Horse>()) }
   for at in 0..turns_since { view.stables[at + 1].push(herd[at]) }
-  expect could_come_back(view, 0).filter(it => it.coat == :bay) == looks(expected)
+  expect could_come_back(view, :usual, 0).filter(it => it.coat == :bay) == looks(expected)
 }
 
 test "a remembered horse that has been kept since marks nothing" {
@@ -75,7 +77,7 @@ test "among plans with equal points, a marked one comes first" {
 test "a row fits with the longest name and coat, and two digits in every number" {
   label = Plan { look: looks("chestnut 13")[0], points: 15, is_marked: true }.label()
   horse = Horse { name: "Thistle", look: looks("chestnut 12")[0] }
-  row = plans_table(View { ..view_of(""), herd: [horse] }).lines()[1]
+  row = plans_table(View { ..view_of(""), herd: [horse] }, :usual).lines()[1]
   expect row == "  a  Thistle  chestnut 12  chestnut 12 +4"
   expect lines_too_wide(row.replace("chestnut 12 +4", "{label}, {label}, {label}")) == []
 }

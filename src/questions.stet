@@ -5,6 +5,7 @@ import ./horses { Horse }
 import ./moves { Move }
 import ./recollection { change_since_passed }
 import ./replies { Mistake, letter }
+import ./rivals { Style }
 import ./scoring
 import ./standings { columns, painter_name, player, stables_grid }
 
@@ -57,10 +58,13 @@ pub fn ask_keep(game: Game) -> Text {
   "{columns(rows)}\n\n{fate}\nKeep which horse?"
 }
 
-pub fn ask_dapple(game: Game, keep: Size) -> Text {
+pub fn ask_dapple(game: Game, style: Style, keep: Size) -> Text {
   // Every hint is for the player's own seat, and no points are worked out in any other way.
   claim before points_if_passed(seen, _, _) { seen == game.view(player) }
-  claim before points_if_back(seen, _, _) { seen == game.view(player) }
+  claim before points_if_back(seen, against, _, _) {
+    seen == game.view(player) and against == style
+  }
+
   claim never uses scoring.best_grouping except [points_if_passed, points_if_back]
 
   view = game.view(player)
@@ -69,17 +73,21 @@ pub fn ask_dapple(game: Game, keep: Size) -> Text {
   for at, horse in view.herd {
     if at == keep { continue }
     change = "{horse.look.label()} > {horse.look.dapples + 1}"
-    rows.push(["{letter(at)}", horse.name, change] + dapple_hints(view, keep, at))
+    rows.push(["{letter(at)}", horse.name, change] + dapple_hints(view, style, keep, at))
   }
 
-  note = if view.herd.size - seats == 1 {
-    "The horse that comes back has to gain a dapple on its way.\n"
+  var notes = ""
+  if view.herd.size - seats == 1 {
+    notes += "The horse that comes back has to gain a dapple on its way.\n"
       + "The points if it comes back count that dapple.\n"
-  } else {
-    ""
   }
 
-  "{columns(rows)}\n\n{note}You're keeping {kept.name}. Dapple which horse?"
+  if style is :gentle and comes_back(view.herd) {
+    notes += "Each gentle rival either keeps the top horse or dapples it.\n"
+      + "Its points if it comes back count three more dapples in all.\n"
+  }
+
+  "{columns(rows)}\n\n{notes}You're keeping {kept.name}. Dapple which horse?"
 }
 
 // The columns of hints at the dapple question.
@@ -90,16 +98,15 @@ pub fn dapple_headings(view: View, neighbor: Str) -> List<Text> {
 }
 
 // What a dapple on the horse at this position would do, for each of those columns.
-pub fn dapple_hints(view: View, keep: Size, at: Size) -> List<Text> {
+pub fn dapple_hints(view: View, style: Style, keep: Size, at: Size) -> List<Text> {
   sparing = sparing_move(view.herd, keep, at)
   dappling = Move { keep, dapple: at }
   var effects: List<Text> = [
     effect_of_dapple(points_if_passed(view, sparing, at), points_if_passed(view, dappling, at)),
   ]
   if comes_back(view.herd) {
-    effects.push(
-      effect_of_dapple(points_if_back(view, sparing, at), points_if_back(view, dappling, at))
-    )
+    if_spared = points_if_back(view, style, sparing, at)
+    effects.push(effect_of_dapple(if_spared, points_if_back(view, style, dappling, at)))
   }
 
   effects

@@ -20,11 +20,11 @@ test "the player is told where a herd goes, and whether it comes back" {
   var game = Game.new(deck.shuffled(1))
   for _ in 0..5 { game.play([Move { keep: 0, dapple: 1 }; seats]) }
   expect ask_keep(game).contains("This herd goes to Mabel, and 1 of it will come back to you.")
-  expect ask_dapple(game, 0).contains("if it comes back")
+  expect ask_dapple(game, :usual, 0).contains("if it comes back")
 
   game.play([Move { keep: 0, dapple: 1 }; seats])
   expect ask_keep(game).contains("This herd goes to Mabel, and won't come back.")
-  expect not ask_dapple(game, 0).contains("if it comes back")
+  expect not ask_dapple(game, :usual, 0).contains("if it comes back")
 }
 
 test "with two horses left, the neighbor's points count the dapple that has to be painted" {

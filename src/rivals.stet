@@ -5,6 +5,7 @@ import ./game { View }
 import ./gentle { gentle_move }
 import ./horses { looks_of }
 import ./moves { Move, allowed_moves }
+import ./recollection { PassedHerd }
 
 // Beside a point that a rival can take now, spite is how much it minds a point for its neighbor,
 // and patience is how much it values one that should come back to it.
@@ -45,10 +46,10 @@ pub fn Rival.best_of(self, moves: [Move], view: View, take forecast: Forecast) -
   var now = Appraiser(looks_of(view.stables[0]), forecast.expected_back(view))
   var after_keeping = view.herd.map(horse => Appraiser(looks_of(view.stables[0] + [horse])))
   merits = moves.map(move => {
-    handed_on = looks_of(move.hand_on(view.herd))
+    handed_on = PassedHerd { horses: move.hand_on(view.herd) }
     now.worth(view.herd[move.keep].look)
       + @patience * after_keeping[move.keep].best_worth(forecast.survivors(handed_on))
-      - @spite * forecast.neighbor_gain(handed_on)
+      - @spite * forecast.neighbor_gain(looks_of(handed_on.horses))
   })
 
   // Names are shuffled, so breaking ties by them doesn't send every rival after the same coat.

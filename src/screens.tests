@@ -136,7 +136,8 @@ fn memory_screen(referee: Referee) -> Text {
 
 fn advice_screen(referee: Referee, kept: Size?) -> Text {
   herd = referee.herds[0]
-  Move { keep, dapple: some(dapple) } = advised_move(referee.view(0), kept) else panic("no dapple")
+  Move { keep, dapple: some(dapple) } =
+    advised_move(referee.view(0), referee.style, kept) else panic("no dapple")
   var text = if kept is some(at) { "With {herd[at].name} kept, the coach" } else { "The coach" }
   text += " would play {letter(keep)} {letter(dapple)}."
   points = added(referee.stables[0], herd[keep])

@@ -109,7 +109,7 @@ pub fn Session.opening(self) -> Text { "{rules()}\n{turn_heading(@game)}\n{@ques
 fn Session.question(self) -> Text {
   match @chosen {
     :nothing => ask_keep(@game)
-    :keeping(keep) => ask_dapple(@game, keep)
+    :keeping(keep) => ask_dapple(@game, @style, keep)
     :waiting(move) => ask_to_confirm(@game, move)
   }
 }
@@ -195,12 +195,12 @@ pub fn Session.answer(edit self, line: [u8]) -> Text {
   // Asking the coach changes nothing, and it's told only what the player knows.
   claim if reply is :command(:advice | :plans) { self == old self }
   claim if reply is :command(:advice) {
-    result
-      == "\n{advice(@game.view(player), neighbor_name(@game), @chosen.kept())}\n\n{@question()}"
+    text = advice(@game.view(player), @style, neighbor_name(@game), @chosen.kept())
+    result == "\n{text}\n\n{@question()}"
   }
 
   claim if reply is :command(:plans) {
-    result == "\n{plans_table(@game.view(player))}\n\n{@question()}"
+    result == "\n{plans_table(@game.view(player), @style)}\n\n{@question()}"
   }
 
   claim @has_quit == (old @has_quit or reply == :command(:quit))
@@ -216,10 +216,10 @@ pub fn Session.answer(edit self, line: [u8]) -> Text {
       "\n{@question()}"
     }
     :command(:advice) => {
-      text = advice(@game.view(player), neighbor_name(@game), @chosen.kept())
+      text = advice(@game.view(player), @style, neighbor_name(@game), @chosen.kept())
       "\n{text}\n\n{@question()}"
     }
-    :command(:plans) => "\n{plans_table(@game.view(player))}\n\n{@question()}"
+    :command(:plans) => "\n{plans_table(@game.view(player), @style)}\n\n{@question()}"
     :command(:rules) => "\n{rules()}\n\n{@question()}"
     :command(:teams) => "\n{team_sheets(@game)}\n\n{@question()}"
     :command(:memory) => "\n{herds_on_the_way(@game)}\n\n{@question()}"

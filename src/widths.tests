@@ -53,16 +53,17 @@ test "the questions fit with the longest name and coat, and the most dapples" {
   longest =
     deck.shuffled(1).map(horse => horse.name).max_by(name => name.size) else panic("no cards")
   look = Look { coat: :chestnut, dapples: 3 }
+  style = each(Style.all)
   var game = Game.new(List.filled(80, Horse { name: longest, look }))
   while game.painters[player].herd.size >= 2 {
     last = game.painters[player].herd.size - 1
     for screen in [
       ask_keep(game),
-      ask_dapple(game, 0),
+      ask_dapple(game, style, 0),
       ask_to_confirm(game, Move { keep: 0, dapple: last }),
       ask_to_confirm(game, Move { keep: last, dapple: 0 }),
       herds_on_the_way(game),
-      advice(game.view(player), "Mabel", 0),
+      advice(game.view(player), style, "Mabel", 0),
     ] {
       expect lines_too_wide(screen) == []
     }
