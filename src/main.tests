@@ -180,6 +180,14 @@ test "against gentle rivals, the top row's hint counts their three dapples" with
   })
 }
 
+test "plans leaves out a horse that's in none of the herds" with scenarios {
+  with_tool(() => {
+    stdout = run_command("--seed 0 --gentle --moves {"ab".repeat(15)}", input: "plans\n").stdout
+    expect not stdout.contains("black 0 +5")
+    expect stdout.contains("\n  a  Pickle  black 3     gray 3 +2\n")
+  })
+}
+
 const rules: [u8] = embed "rules.txt"
 const transcripts = embed "transcripts/"  // Each has all that follows the opening rules.
 
@@ -220,6 +228,12 @@ test "the owner's transcripts are printed exactly" with scenarios {
       ),
       ("coach_on_turn_one.txt", 7, "", "advise\nrules\nplans\nadvice\nquit\n"),
       ("usual_two_turns.txt", 3, "", "a b\na b\nquit\n"),
+      (
+        "plans_on_turns_three_and_four.txt",
+        5,
+        " --moves hgafeaaebacaabcabajhgf",
+        "plans\nf e\nmemory\nplans\nquit\n",
+      ),
     )
     stdout = whole_transcript("seed {seed}", file)
     expect run_command("--seed {seed}{options}", input: typed)
@@ -255,6 +269,12 @@ test "the owner's transcripts of gentle games are printed exactly" with scenario
         "a\nback\nb\nback\na b\na\nquit\n",
       ),
       ("gentle_marks.txt", 2, "--seed 2 --gentle --moves gffaeaed", "memory\nplans\nquit\n"),
+      (
+        "gentle_plans_out_of_reach.txt",
+        0,
+        "--seed 0 --gentle --moves ababababababababababababababab",
+        "memory\nplans\nquit\n",
+      ),
     )
     stdout = whole_transcript("seed {seed}, gentle rivals", file)
     expect run_command(options, input: typed) == CommandResult { exit_code: 0, stdout }

@@ -20,7 +20,7 @@ The points for Wren count that dapple.
 Keep which horse?
 
      horse            would set up
-  a  Ginger  black 3  chestnut 5 +8!, black 3 +5, black 4 +2
+  a  Ginger  black 3  chestnut 5 +8!
   b  Cocoa   gray 2   -
 
 Each is a horse to look for, and what it would then add.
