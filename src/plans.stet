@@ -31,12 +31,17 @@ fn Plan.label(self) -> Text {
   "{@look.label()} +{@points}{if @is_marked { "!" } else { "" }}"
 }
 
-// No card is gold 0, and there are 18 of a common coat and 4 of a rare one.
-spec fn can_be_sought(look: Look, view: View, kept: Horse) -> Bool {
-  stabled = view.stables[0] + view.stables[1] + view.stables[2] + view.stables[3] + [kept]
+// No card is gold 0, and there are 18 of a common coat and 4 of a rare one. From turn 4 of round 2,
+// when the player has 13 horses, it has seen all that it could still get.
+spec fn can_be_sought(look: Look, view: View, style: Style, keep: Size) -> Bool {
+  stabled =
+    view.stables[0] + view.stables[1] + view.stables[2] + view.stables[3] + [view.herd[keep]]
   cards = if look.coat is :pearl | :gold { 4 } else { 18 }
   look != Look { coat: :gold, dapples: 0 }
     and stabled.count(horse => horse.look.coat == look.coat) != cards
+    and (view.stables[0].size < 13 or any seen in could_come_back(view, style, keep) {
+      seen.coat == look.coat and seen.dapples <= look.dapples
+    })
 }
 
 // The best plans that keeping the horse at this position would set up.
@@ -65,12 +70,12 @@ fn all_plans(view: View, style: Style, keep: Size) -> List<Plan> {
       and plan.points > points_added(without, plan.look)
   }
 
-  // Nobody is sent after a horse that can't exist, or a coat that has all been kept.
-  claim every plan in result { can_be_sought(plan.look, view, view.herd[keep]) }
+  // Nobody is sent after a horse that can't exist, or that they know is gone.
+  claim every plan in result { can_be_sought(plan.look, view, style, keep) }
 
   // No other plan is missed, however many dapples it has.
   claim every look: Look {
-    if can_be_sought(look, view, view.herd[keep])
+    if can_be_sought(look, view, style, keep)
         and look.dapples < Size.largest()
         and points_added(with_kept, look) returns later
         and points_added(without, look) returns sooner
@@ -82,7 +87,7 @@ fn all_plans(view: View, style: Style, keep: Size) -> List<Plan> {
   now = looks_of(view.stables[0])
   after = looks_of(view.stables[0] + [view.herd[keep]])
   seen = could_come_back(view, style, keep)
-  candidates(view, keep).filter_map(look => {
+  candidates(view, style, keep).filter_map(look => {
     points = points_added(after, look)
     if points <= points_added(now, look) { return none }
     Plan { look, points, is_marked: seen.has(look) }
@@ -91,10 +96,10 @@ fn all_plans(view: View, style: Style, keep: Size) -> List<Plan> {
 
 // The looks that might be plans. A horse with more dapples than these could team up with none of
 // the player's, so what it adds doesn't depend on them.
-fn candidates(view: View, keep: Size) -> List<Look> {
-  claim every look in result { can_be_sought(look, view, view.herd[keep]) }
+fn candidates(view: View, style: Style, keep: Size) -> List<Look> {
+  claim every look in result { can_be_sought(look, view, style, keep) }
   claim every look: Look {
-    if can_be_sought(look, view, view.herd[keep]) and not result.has(look) {
+    if can_be_sought(look, view, style, keep) and not result.has(look) {
       every horse in view.stables[0] + [view.herd[keep]] { horse.look.dapples + 1 < look.dapples }
     }
   }

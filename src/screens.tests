@@ -187,12 +187,15 @@ fn plans_cell(referee: Referee, keep: Int) -> Text {
   after = now + [referee.herds[0][keep]]
   stabled = after + referee.stables[1] + referee.stables[2] + referee.stables[3]
   seen = seen_coming_back(referee, keep)
+  has_held_every_herd = referee.undealt.is_empty() and referee.herds[0].size <= 7
   var plans = List<(Int, Bool, Text)>()
   for coat in Coat.all {
     cards = if coat is :pearl | :gold { 4 } else { 18 }
     if stabled.count(horse => horse.look.coat == coat) == cards { continue }
     for dapples in 0..15 {
       horse = Horse { name: "Wanted", look: Look { coat, dapples } }
+      could_become_it = seen.any(look => look.coat == coat and look.dapples <= dapples)
+      if has_held_every_herd and not could_become_it { continue }
       points = added(after, horse)
       if points <= added(now, horse) or label(horse.look) == "gold 0" { continue }
       mark = if seen.has(horse.look) { "!" } else { "" }
