@@ -26,7 +26,8 @@ None.
     if I hadn't asked.
 14. The coach's move is always allowed, and every number that it shows is true of the best grouping.
 15. A gentle rival never keeps a horse when another in its herd would add more to its score.
-16. Without `--gentle`, every game goes exactly as it did before there was such an option.
+16. Without `--gentle`, every deal and every rival's move is as it was before there was such an option.
+17. No plan that I could still get is called out of reach.
 
 ## Other rules
 - Every stable is face up. Where a dapple was painted stays secret until that horse is seen again.
@@ -59,7 +60,8 @@ None.
   the dapple question, so both with two horses left.
 - `plans` has a row for each horse in my herd, whatever I've chosen. A plan is a coat and dapples
   that would add more to my stable after I kept that horse than it would now, and its points are what
-  it would add after. Gold 0 is left out, and so is a coat whose cards would then all be in stables.
+  it would add after. Those that are out of reach after that keep are left out, before a row's three
+  are chosen.
 - A plan is marked if a horse that `memory` lists, or another of this herd, could come back as
   exactly that. With `--gentle`, each herd's first horse has the dapples that README.md gives. Any
   other has one more if it comes back alone, and otherwise none. None of a herd of four or fewer in

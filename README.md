@@ -71,9 +71,11 @@ horse, it picks among the moves that keep that one.
 `plans` lists up to three horses to look for beside each horse of your herd: those that would add
 more to your stable once you kept it than they would now. "black 2 +7!" means that a black 2 would
 then add 7 points, and the ! that you've seen a horse that could come back to you as exactly that.
-A plan doesn't promise that such a horse is left. Only gold 0, which no card is, and coats whose
-cards would then all be in stables are left out. Nor does a ! promise that the horse will come back,
-since another painter may keep it or dapple it.
+
+Plans that are *out of reach* are left out: gold 0, which no card is, and a coat whose cards would then
+all be in stables. From turn 4 of round 2 you've held every herd, so a horse is also out of reach unless
+one of its coat could come back with that many dapples or fewer, counted as for the ! marks. The rest
+may still never come. Even a horse with a ! may be kept or dappled by another painter.
 
 After the game, a table shows what each painter's dapples did to each score. A cell is the column's
 final score, less the best score of the same horses without the dapples that the row's painter added.

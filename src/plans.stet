@@ -1,10 +1,7 @@
 // What keeping a horse would set up. All of it is worked out from a View, so it can't peek.
-import ./deck { card_count, fewest_dapples }
-import ./game { View, seats }
-import ./hints { as_returned }
-import ./horses { Coat, Horse, Look, looks_of }
-import ./questions { comes_back }
-import ./recollection { PassedHerd, listed_in_memory }
+import ./game { View }
+import ./horses { Coat, Look, looks_of }
+import ./reach { Reach, can_be_sought, could_come_back }
 import ./replies { letter }
 import ./rivals { Style }
 import ./scoring { points_added }
@@ -29,19 +26,6 @@ pub fn plans_table(view: View, style: Style) -> Text uses nothing {
 
 fn Plan.label(self) -> Text {
   "{@look.label()} +{@points}{if @is_marked { "!" } else { "" }}"
-}
-
-// No card is gold 0, and there are 18 of a common coat and 4 of a rare one. From turn 4 of round 2,
-// when the player has 13 horses, it has seen all that it could still get.
-spec fn can_be_sought(look: Look, view: View, style: Style, keep: Size) -> Bool {
-  stabled =
-    view.stables[0] + view.stables[1] + view.stables[2] + view.stables[3] + [view.herd[keep]]
-  cards = if look.coat is :pearl | :gold { 4 } else { 18 }
-  look != Look { coat: :gold, dapples: 0 }
-    and stabled.count(horse => horse.look.coat == look.coat) != cards
-    and (view.stables[0].size < 13 or any seen in could_come_back(view, style, keep) {
-      seen.coat == look.coat and seen.dapples <= look.dapples
-    })
 }
 
 // The best plans that keeping the horse at this position would set up.
@@ -107,37 +91,16 @@ fn candidates(view: View, style: Style, keep: Size) -> List<Look> {
   kept = view.herd[keep]
   dapples = (view.stables[0] + [kept]).map(horse => horse.look.dapples)
   most_dapples = dapples.max() else panic("a horse was kept")
-  Coat.all
-    .filter(coat => not is_used_up(coat, view, kept))
-    .flat_map(coat => looks_up_to(most_dapples + 1, coat))
+  reach = Reach(view, style, keep)
+  Coat.all.flat_map(coat => looks_up_to(most_dapples + 1, coat)).filter(look => reach.has(look))
 }
 
 fn looks_up_to(most_dapples: Size, coat: Coat) -> List<Look> {
   claim every look: Look {
-    result.has(look) == (look.coat == coat and fewest_dapples(coat) <= look.dapples <= most_dapples)
+    result.has(look) == (look.coat == coat and look.dapples <= most_dapples)
   }
 
   var looks = List<Look>()
-  for dapples in fewest_dapples(coat)..most_dapples + 1 { looks.push(Look { coat, dapples }) }
+  for dapples in 0..most_dapples + 1 { looks.push(Look { coat, dapples }) }
   looks
-}
-
-// Whether all the cards of this coat would be in stables, once the player kept this horse.
-fn is_used_up(coat: Coat, view: View, kept: Horse) -> Bool {
-  stabled = view.stables[0] + view.stables[1] + view.stables[2] + view.stables[3] + [kept]
-  stabled.count(horse => horse.look.coat == coat) == card_count(coat)
-}
-
-// How the rest of this herd, and the horses that `memory` lists, could come back to the player.
-fn could_come_back(view: View, style: Style, keep: Size) -> List<Look> {
-  var herds = List<PassedHerd>()
-  if comes_back(view.herd) {
-    herds.push(PassedHerd { horses: view.herd[..keep] + view.herd[keep + 1..] })
-  }
-
-  for passes in 1..seats {
-    if listed_in_memory(view, passes) is some(herd) { herds.push(herd) }
-  }
-
-  herds.flat_map(herd => List.filled_by(herd.horses.size, at => as_returned(herd, at, style).look))
 }

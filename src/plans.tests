@@ -1,4 +1,5 @@
 import ./helpers { lines_too_wide, looks, named }
+import ./horses { Horse }
 
 fn view_of(herd: Str, own: Str = "") -> View {
   View { herd: named(herd), passed: [], stables: [named(own, "Own"), [], [], []] }

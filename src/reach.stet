@@ -1,0 +1,66 @@
+// Which horses the player could still get. It's worked out from a View, so it can't peek.
+import ./deck { card_count, fewest_dapples }
+import ./game { View, herd_size, rounds, seats }
+import ./hints { as_returned }
+import ./horses { Coat, Look }
+import ./questions { comes_back }
+import ./recollection { PassedHerd, listed_in_memory }
+import ./rivals { Style }
+
+// The horses that aren't ruled out, once the player has kept one of its herd.
+pub type Reach {
+  coats_left: List<Coat>,
+  last_horses: List<Look>?,  // It's none while there are horses that the player has yet to see.
+}
+
+// No card is gold 0, and there are 18 of a common coat and 4 of a rare one. From turn 4 of round 2,
+// when the player has 13 horses, it has seen all that it could still get.
+pub spec fn can_be_sought(look: Look, view: View, style: Style, keep: Size) -> Bool {
+  stabled =
+    view.stables[0] + view.stables[1] + view.stables[2] + view.stables[3] + [view.herd[keep]]
+  cards = if look.coat is :pearl | :gold { 4 } else { 18 }
+  look != Look { coat: :gold, dapples: 0 }
+    and stabled.count(horse => horse.look.coat == look.coat) != cards
+    and (view.stables[0].size < 13 or any seen in could_come_back(view, style, keep) {
+      seen.coat == look.coat and seen.dapples <= look.dapples
+    })
+}
+
+pub fn Reach.new(view: View, style: Style, keep: Size) -> Reach {
+  claim every look: Look { result.has(look) == can_be_sought(look, view, style, keep) }
+
+  has_held_every_herd = view.stables[0].size >= (rounds - 1) * herd_size + seats - 1
+  Reach {
+    coats_left: Coat.all.filter(coat => not is_used_up(coat, view, keep)),
+    last_horses: if has_held_every_herd { could_come_back(view, style, keep) } else { none },
+  }
+}
+
+pub fn Reach.has(self, look: Look) -> Bool {
+  if look.dapples < fewest_dapples(look.coat) or not @coats_left.has(look.coat) { return false }
+  last_horses = @last_horses else return true
+
+  // A horse can gain dapples on its way, but never lose one.
+  last_horses.any(horse => horse.coat == look.coat and horse.dapples <= look.dapples)
+}
+
+// Whether all the cards of this coat would be in stables, once the player kept this horse.
+fn is_used_up(coat: Coat, view: View, keep: Size) -> Bool {
+  stabled =
+    view.stables[0] + view.stables[1] + view.stables[2] + view.stables[3] + [view.herd[keep]]
+  stabled.count(horse => horse.look.coat == coat) == card_count(coat)
+}
+
+// How the rest of this herd, and the horses that `memory` lists, could come back to the player.
+pub fn could_come_back(view: View, style: Style, keep: Size) -> List<Look> {
+  var herds = List<PassedHerd>()
+  if comes_back(view.herd) {
+    herds.push(PassedHerd { horses: view.herd[..keep] + view.herd[keep + 1..] })
+  }
+
+  for passes in 1..seats {
+    if listed_in_memory(view, passes) is some(herd) { herds.push(herd) }
+  }
+
+  herds.flat_map(herd => List.filled_by(herd.horses.size, at => as_returned(herd, at, style).look))
+}
