@@ -72,6 +72,17 @@ test "each question is printed before its answer is read" with scenarios {
   })
 }
 
+test "Ctrl-C prints the options to go on" with scenarios {
+  with_tool(() => {
+    process = start_command("--seed 7 --gentle", has_terminal: true)
+    process.type_text("a b\n")
+    expect becomes_true(1s, () => process.terminal_output().contains("turn 2"))
+    process.signal(:int)
+    expect process.wait_for_exit(1s) == 130
+    expect process.terminal_output().trim_end().ends_with("  --seed 7 --gentle --moves ab")
+  })
+}
+
 test "options" with scenarios {
   with_tool(() => {
     help = run_command("--help").stdout
