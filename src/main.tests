@@ -83,6 +83,40 @@ test "Ctrl-C prints the options to go on" with scenarios {
   })
 }
 
+table Typed  | line: Str {
+  whole_move | "a b"
+  first      | "a"
+  second     | "b"
+  enter      | ""
+  back       | "back"
+  slip       | "q"
+  command    | "memory"
+}
+
+test "at any question, Ctrl-C prints a line break and then just what quit prints" (
+  lines: List<Typed>,
+  unfinished: Typed,
+) with scenarios {
+  set_time_limit(120s)
+  with_tool(() => {
+    typed = lines.map(it => "{it.line}\n").join("")
+    on_quitting = run_command("--seed 7 --gentle", input: "{typed}quit\n").stdout
+    (game, leaving) = on_quitting.cut_text(farewell)
+    process = start_command("--seed 7 --gentle")
+    process.type_text("{typed}{unfinished.line}")
+    expect becomes_true(1s, () => process.stdout() == game)
+    if leaving is some(options) {
+      process.signal(:int)
+      expect process.wait_for_exit(1s) == 130
+      expect process.stdout() == "{game}\n{farewell}{options}"
+    } else {
+      expect process.wait_for_exit(1s) == 0  // The game was played to its end.
+    }
+
+    expect process.stderr() == ""
+  })
+}
+
 test "options" with scenarios {
   with_tool(() => {
     help = run_command("--help").stdout
