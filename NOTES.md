@@ -28,6 +28,7 @@ None.
 15. A gentle rival never keeps a horse when another in its herd would add more to its score.
 16. Without `--gentle`, every deal and every rival's move is as it was before there was such an option.
 17. No plan that I could still get is called out of reach.
+18. Leaving by Ctrl-C loses no move that I've played.
 
 ## Other rules
 - Every stable is face up. Where a dapple was painted stays secret until that horse is seen again.
@@ -75,6 +76,9 @@ None.
 - The end of the input is the same as `quit`: no scores are printed, and the exit code is 0. A wrong
   option, or input that can't be read, exits with 2. Output that can't be written exits with 101,
   or with 141 for a closed pipe.
+- Ctrl-C prints a line break and then just what `quit` prints, and the program ends as interrupted,
+  which a shell shows as 130. A move that's being played is finished first, and no later line is
+  answered. If that move ends the game, nothing follows the winner.
 - The same seed, rivals and moves always give the same game. No file is written.
 - Leaving after at least one move prints `--seed` and `--moves`, with every move since the deal in
   lower case. A move that's half chosen or waiting isn't listed. A gentle game has `--gentle`

@@ -36,8 +36,8 @@ horses are counted as in a usual game, though a rival may still dapple them.
 | `rules` | read the rules again |
 | `quit` | leave the game |
 
-If you leave by `quit` or Ctrl-D after at least one move, the game prints the options that take it up
-again from there. No file is written. Ctrl-C just ends the program, and prints no options.
+If you leave by `quit`, Ctrl-D or Ctrl-C after at least one move, the game prints the options that take
+it up again from there. A move that's half chosen or waiting isn't played. No file is written.
 
 "bay 2" is a bay horse with two dapples. Each horse scores in at most one team.
 

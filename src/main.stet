@@ -1,6 +1,8 @@
 // Dapple and Pass, played a line at a time against three computer painters.
 import cli
 import io
+import sockets
+import tasks
 import ./deck
 import ./resuming
 import ./rivals { Style }
@@ -21,7 +23,16 @@ fn play(seed: Int, take session: Session) {
   Console.print("DAPPLE AND PASS (seed {seed}{remark})\n\n{session.opening()}")
   while not session.is_finished() {
     start = input.position()
-    line = input.read_line() else copy "quit".bytes
+    typed = input.read_line() catch io.Error { reason: :canceled, .. } { none }
+
+    // Ctrl-C cancels this task. Lines that are ready to read would otherwise keep it going.
+    is_interrupted = not tasks.yield_now()
+    if is_interrupted {
+      Console.print("\n{session.answer("quit")}")
+      break
+    }
+
+    line = typed else copy "quit".bytes
 
     // A space and then Ctrl-D is read as a blank line too, but it isn't Enter.
     is_cut_short = input.position() == start + line.size
@@ -48,6 +59,11 @@ fn main() -> u8 {
     return cli.report(cli.invalid("dapple", message))
   }
 
-  play(seed, session) catch e { return io.report(2, "dapple: {e}") }
+  // There's no time limit on leaving, since a slow reader mustn't cost the player the options.
+  (_, received) = sockets.until_signal([:int], forever, () => play(seed, session)) catch e {
+    return io.report(2, "dapple: {e}")
+  }
+
+  if received is some(signal) { Signals.exit_with_signal(signal) }
   0
 }
