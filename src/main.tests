@@ -233,6 +233,14 @@ test "plans leaves out a horse that's in none of the herds" with scenarios {
   })
 }
 
+test "the coach doesn't keep the last chestnut in the hope of another" with scenarios {
+  with_tool(() => {
+    options = "--seed 1051 --moves feeagdgdecdabccabahagafdaeadadcaba"
+    stdout = run_command(options, input: "advice\na b\n").stdout
+    expect stdout.contains("The coach would play a b.") and stdout.ends_with("You win with 50!\n")
+  })
+}
+
 const rules: [u8] = embed "rules.txt"
 const transcripts = embed "transcripts/"  // Each has all that follows the opening rules.
 
@@ -278,6 +286,18 @@ test "the owner's transcripts are printed exactly" with scenarios {
         5,
         " --moves hgafeaaebacaabcabajhgf",
         "plans\nf e\nmemory\nplans\nquit\n",
+      ),
+      (
+        "coach_at_a_dead_end.txt",
+        1051,
+        " --moves feeagdgdecdabccabahagafdaeadadcaba",
+        "plans\nadvice\nquit\n",
+      ),
+      (
+        "coach_within_reach.txt",
+        8,
+        " --moves jagaeaeffbdccbacbafbciadcabdabad",
+        "memory\nplans\nadvice\nquit\n",
       ),
     )
     stdout = whole_transcript("seed {seed}", file)
