@@ -40,3 +40,54 @@ test "once a horse is chosen, the coach finds the best dapple to go with it" {
   keep = each(0, 2, 3)
   expect advised_move(view, :usual, keep) == Move { keep, dapple: 1 }
 }
+
+// Why no horse could ever finish a team.
+type DeadEnd = coat_used_up | coat_not_coming | too_many_dapples | dappled_by_gentle_rivals
+
+// The player has this many horses, which have too many dapples to team up with any other here.
+fn late_view(kept: Size, herd: Str, passed: Str) -> View {
+  stable = List.filled_by(kept, at => named("gray {20 + 2 * at}", "Own{at}")[0])
+  View { herd: named(herd), passed: [named(passed, "Passed")], stables: [stable, [], [], []] }
+}
+
+test "a horse that another could still join beats one that's a dead end, whatever the reason" {
+  (live, dead) = each(("bay", "black"), ("black", "bay"))
+  why = each(DeadEnd.all)
+  live_at = each(0, 1)
+
+  // The dead end looks the better start, and the rivals are expected to keep the live horse's mate.
+  pair = if live_at == 0 { "{live} 0, {dead} 1" } else { "{dead} 1, {live} 0" }
+  first = match why {
+    :too_many_dapples => "{dead} 4"
+    :dappled_by_gentle_rivals => "{dead} 1"
+    else => "gray 9"
+  }
+
+  var view = late_view(
+    if why is :coat_used_up { 8 } else { each(13, 17) },
+    pair,
+    "{first}, {live} 0, gray 9, gray 9, gray 9",
+  )
+  view.stables[0].push(named("{dead} 2", "Mate")[0])
+  view.stables[2] = named("{live} 0, {live} 0", "Across")
+  if why is :coat_used_up {
+    view.stables[3] = named(List.filled(16, "{dead} 15").join(", "), "Last")
+  }
+
+  style: Style = if why is :dappled_by_gentle_rivals { :gentle } else { :usual }
+  expect Rival.otto.choose(view).keep != live_at
+  expect advised_move(view, style, none).keep == live_at
+}
+
+test "the coach's dapple doesn't set up a dead end either" {
+  // The rivals will take the golds. A chestnut 5 would lack only a gray 5 for a rainbow, and a
+  // black 11 only a black 12 for a parade, which is worth less.
+  (gray, expected) = each(("gray 5", 4), ("gray 6", 5))
+  var view = late_view(
+    11,
+    "gold 3, gold 3, gold 3, gold 3, chestnut 4, black 10",
+    "{gray}, gray 9, gray 9, gray 9, gray 9",
+  )
+  view.stables[0].append(named("bay 5, black 5, black 13", "Mate"))
+  expect advised_move(view, :usual, 0).dapple == expected
+}
