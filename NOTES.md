@@ -57,6 +57,10 @@ None.
   goes for this herd and for those that I've passed. The rivals don't expect them. The coach guesses
   who keeps what from the horses as I left them, and a horse doesn't become first by such a guess.
   Once I've chosen a horse, or a move is waiting, the coach picks among the moves that keep that horse.
+- For my stable, the coach hopes for no team that lacks a horse that's out of reach after the move's
+  keep, which is the reach of that row of `plans`. That goes for the horse that it keeps, and for the
+  one that it expects back from this herd. Each missing horse is judged by itself. In guessing at
+  the rivals, it rules out nothing, and neither do they.
 - Advice leaves out "for +0", and any hint of the dappled horse that's "-" or wouldn't be shown at
   the dapple question, so both with two horses left.
 - `plans` has a row for each horse in my herd, whatever I've chosen. A plan is a coat and dapples

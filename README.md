@@ -65,8 +65,9 @@ when you leave include `--gentle`, and without it the same moves would lead to a
 `advice` and `plans` work at every question, and change nothing. The coach knows only what you do.
 
 `advice` shows the move that the usual Otto would make in your seat, even with `--gentle`, except that
-the coach expects a horse to come back with the dapples that it's sure to gain. Once you've chosen a
-horse, it picks among the moves that keep that one.
+the coach expects a horse to come back with the dapples that it's sure to gain, and hopes for no team
+of yours that needs a horse that's out of reach (see below). Once you've chosen a horse, it picks among
+the moves that keep that one.
 
 `plans` lists up to three horses to look for beside each horse of your herd: those that would add
 more to your stable once you kept it than they would now. "black 2 +7!" means that a black 2 would

@@ -1,6 +1,7 @@
 // How much a painter should want a horse. These are a rival's guesses, and never affect a score.
 import ./game { herd_size, rounds }
 import ./horses { Look }
+import ./reach { Reach }
 import ./scoring { best_grouping }
 import ./teams { Team, teams_with }
 
@@ -16,11 +17,16 @@ pub type Appraiser {
   stable: List<Look>,
   points: Int,
   expected: List<Look>,  // The horses that the painter expects to see again.
+  reach: Reach?,         // The horses that it hopes for. If this is none, it hopes for any.
   appraised: Map<Look, F64> = Map(),
 }
 
-pub fn Appraiser.new(stable: [Look], expected: [Look] = []) -> Appraiser {
-  Appraiser { stable, points: best_grouping(stable).points, expected }
+pub fn Appraiser.new(
+  stable: [Look],
+  expected: [Look] = [],
+  take reach: Reach? = none,
+) -> Appraiser {
+  Appraiser { stable, points: best_grouping(stable).points, expected, reach }
 }
 
 // The points that the horse adds now, plus the best hope that it gives for later.
@@ -47,6 +53,7 @@ fn Appraiser.hope(self, team: Team, stable: [Look], points_now: Int) -> F64 {
 
   turns_left = rounds * herd_size - stable.size
   if missing.is_empty() or missing.size > min(turns_left, 2) { return 0.0 }
+  if @reach is some(reach) and not missing.all(look => reach.has(look)) { return 0.0 }
   usual_odds = min(odds_per_turn * F64(turns_left), best_odds)
   var odds = 1.0, unclaimed = copy @expected
   for look in missing {

@@ -9,7 +9,8 @@ import ./replies { letter }
 import ./rivals { Rival, Style }
 
 // Otto's move in the player's seat, among those that keep any horse that's been chosen. Unlike
-// Otto, the coach counts the dapples that a horse is sure to gain before it comes back.
+// Otto, the coach counts the dapples that a horse is sure to gain before it comes back, and
+// hopes for no horse that's out of reach.
 pub fn advised_move(view: View, style: Style, kept: Size?) -> Move uses nothing {
   claim result.is_allowed(view.herd)
   claim if kept is some(keep) { result.keep == keep }

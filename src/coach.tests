@@ -3,14 +3,25 @@ import ./deck
 import ./helpers { named }
 import ./referee { Referee }
 
-test "while no horse can come back alone, the coach plays just as Otto would" {
+// Gold 0 is always out of reach too, but it sways no move of the games below.
+fn may_meet_a_dead_end(view: View) -> Bool {
+  stabled = view.stables.flat_map(stable => copy stable)
+  view.stables[0].size >= 13 or view.herd.any(horse => {
+    stabled.count(it => it.look.coat == horse.look.coat) == deck.card_count(horse.look.coat) - 1
+  })
+}
+
+test "with no forced dapple and no dead end, the coach plays just as Otto would" {
   set_time_limit(120s)
   seed = each(1..=4)
   var referee = Referee(deck.shuffled(seed)), rng = random.new(seed)
   while rng.choice(allowed_moves(referee.herds[0])) is some(move) {
     view = referee.view(0)
     advised = advised_move(view, :usual, none)
-    if view.herd.size > 5 { expect advised == Rival.otto.choose(view) }
+    if view.herd.size > 5 and not may_meet_a_dead_end(view) {
+      expect advised == Rival.otto.choose(view)
+    }
+
     expect advised_move(view, :usual, advised.keep) == advised
     referee.play(move)
   }

@@ -3,6 +3,7 @@ import ./appraisal { Appraiser }
 import ./game { View, seats }
 import ./hints { as_returned }
 import ./horses { Look, looks_of }
+import ./reach { Reach }
 import ./recollection { PassedHerd, listed_in_memory }
 import ./rivals { Style }
 
@@ -15,6 +16,11 @@ pub type Forecast {
 pub fn Forecast.new(view: View, coaching_against: Style? = none) -> Forecast {
   others = view.stables[1..].map(stable => Appraiser(looks_of(stable)))
   Forecast { others, coaching_against }
+}
+
+// The horses to hope for after keeping the one at this position. A rival rules out none.
+pub fn Forecast.reach(self, view: View, keep: Size) -> Reach? {
+  Reach(view, try @coaching_against, keep)
 }
 
 // The worth to the neighbor of the best horse that it could take from this herd.

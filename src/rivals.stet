@@ -43,11 +43,21 @@ pub fn Rival.choose(self, view: View) -> Move uses nothing {
 pub fn Rival.best_of(self, moves: [Move], view: View, take forecast: Forecast) -> Move {
   claim moves.has(result)
 
-  var now = Appraiser(looks_of(view.stables[0]), forecast.expected_back(view))
-  var after_keeping = view.herd.map(horse => Appraiser(looks_of(view.stables[0] + [horse])))
+  stable = looks_of(view.stables[0])
+  expected = forecast.expected_back(view)
+
+  // What's worth hoping for depends on which horse is kept.
+  var now = List.filled_by(view.herd.size, keep => {
+    Appraiser(stable, expected, forecast.reach(view, keep))
+  })
+
+  var after_keeping = List.filled_by(view.herd.size, keep => {
+    Appraiser(looks_of(view.stables[0] + [view.herd[keep]]), reach: forecast.reach(view, keep))
+  })
+
   merits = moves.map(move => {
     handed_on = PassedHerd { horses: move.hand_on(view.herd) }
-    now.worth(view.herd[move.keep].look)
+    now[move.keep].worth(view.herd[move.keep].look)
       + @patience * after_keeping[move.keep].best_worth(forecast.survivors(handed_on))
       - @spite * forecast.neighbor_gain(looks_of(handed_on.horses))
   })
