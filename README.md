@@ -109,28 +109,31 @@ final score, less the best score of the same horses without the dapples that the
   it was read. Any other line leaves the table as it was, and a line that's refused also keeps the
   horse or the move that you had chosen. The only line that leaves the game early is `quit`. That
   the letters of an allowed move are accepted is only tested, and so are what a single letter chooses
-  and the loop that reads the lines.
+  and the loop that reads the lines, with Ctrl-C.
 - **Going on.** Each move that you play is listed, and nothing else is. The letters for any unfinished
   game are accepted, and with the same cards and style of rivals they lead to the very table that you
   left, with everyone's memory. Moves are accepted only if there are at most 17 pairs of letters, each
   allowed on its turn. Reading the command line and dealing from the seed are only tested.
 - **Hints.** A hint's points are what the horse would add to the best score of your stable, or of
   the one that you pass to. They count the dapples that it can't avoid on its way there, and no others
-  but the one that you're choosing. At both questions, every hint is worked out for your own seat.
-  That the dapple question compares the right two moves, with and without your dapple on that horse,
-  is only tested.
+  but the one that you're choosing. For the first horse that you pass to gentle rivals, that's exactly
+  what it gains if it comes back, whichever horses they keep. At both questions, every hint is worked
+  out for your own seat. That the dapple question compares the right two moves, with and without your
+  dapple on that horse, is only tested, and so is that it's told the rivals' style.
 - **Asking the coach.** `advice` and `plans` are understood at every question. They leave the table,
   the list of moves and your chosen horse or waiting move as they were. Their answers are worked out
-  from just the round, the stables, your herd, the herds that you passed and the horse that you've
-  chosen, and the compiler ensures that they can consult nothing else.
+  from just the round, the rivals' style, the stables, your herd, the herds that you passed and the
+  horse that you've chosen, and the compiler ensures that they can consult nothing else.
 - **Advice.** The move that the coach works out is allowed, and keeps any horse that it's asked to
-  keep. The rest is only tested: that it's asked to keep the horse that you chose, that its move is
-  Otto's but for the forced dapple, and that the numbers in its advice are true.
+  keep. Once it's told what's out of reach, it has no hope of a team that lacks such a horse. The rest
+  is only tested: that it's told so for each keep, that it's asked to keep the horse that you chose,
+  that its move is Otto's but for that and the sure dapples, and that its numbers are true.
 - **Plans.** A plan's points are what that horse would add to your best score after the one that you
-  keep, and that's more than it would add now. None is gold 0, or of a coat whose cards would all be
-  in stables. Every other such horse is found, and none is passed over for one with fewer points.
-  That a row never repeats a plan in place of another is only tested, and so are the order and the
-  ! marks.
+  keep, and that's more than it would add now. None is out of reach, going by the list of horses
+  that could come back. Every other such horse is found, and none is passed over for one with fewer
+  points. Making that list is only tested, and so are the ! marks, the order, and that a row never
+  repeats a plan in place of another. That no horse that's called out of reach ever comes to you is
+  tested on drawn games.
 - **What the dapples did.** The number for a painter and a stable is that stable's best score, less
   the best score of the same horses without that painter's dapples.
 

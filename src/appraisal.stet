@@ -46,6 +46,13 @@ pub fn Appraiser.worth(edit self, look: Look) -> F64 {
 
 // What completing the team would add to the stable, times the odds of getting its missing horses.
 fn Appraiser.hope(self, team: Team, stable: [Look], points_now: Int) -> F64 {
+  // There's no hope of a team that lacks a horse that's out of reach.
+  claim every look: Look {
+    if @reach is some(reach) and not reach.has(look) and team.needs(look) > stable.count_of(look) {
+      result == 0.0
+    }
+  }
+
   var others = copy stable, missing = List<Look>()
   for member in team.members() {
     if others.find(member) is some(at) { others.remove(at) } else { missing.push(member) }

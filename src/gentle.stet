@@ -5,6 +5,12 @@ import ./moves { Move }
 import ./scoring { points_added }
 import ./standings { score }
 
+// Any dapple passes over only the horse that's kept.
+pub spec fn dapples_gently(move: Move) -> Bool {
+  dapple = move.dapple else return true
+  every at in 0..dapple { at == move.keep }
+}
+
 // Takes the most points now, and dapples the first of the other horses.
 pub fn gentle_move(view: View) -> Move uses nothing {
   require not view.herd.is_empty()
@@ -15,14 +21,12 @@ pub fn gentle_move(view: View) -> Move uses nothing {
     score(own + [other]) <= score(own + [view.herd[result.keep]])
   }
 
-  // Ties go to the first horse, and the dapple passes over only the one that's kept.
+  // Ties go to the first horse.
   claim every at in 0..result.keep {
     score(own + [view.herd[at]]) < score(own + [view.herd[result.keep]])
   }
 
-  claim if result.dapple is some(dapple) {
-    every at in 0..dapple { at == result.keep }
-  }
+  claim dapples_gently(result)
 
   stable = looks_of(view.stables[0])
   keep = view.herd.find_max_by(horse => points_added(stable, horse.look)) else panic("no herd")

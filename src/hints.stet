@@ -2,6 +2,7 @@
 part hints_lemmas
 
 import ./game { Game, View, seats }
+import ./gentle { dapples_gently }
 import ./horses { Horse, Look, looks_of }
 import ./moves { Move }
 import ./recollection { PassedHerd }
@@ -68,6 +69,24 @@ spec fn dapples_gained(herd: [Horse], at: Int, moves: [Move]) -> Int? {
 // The horse at this position as it could come back. The hints, the ! marks and the coach all go by
 // this.
 pub fn as_returned(herd: PassedHerd, at: Size, style: Style) -> Horse {
+  spec horses = herd.horses
+  claim result.name == horses[at].name, result.look.coat == horses[at].look.coat
+  claim if style is :usual or at > 0 { result == after_passes(horses, at, herd.picks_left) }
+
+  // Whatever three gentle rivals keep, the first horse can't come back in any other state.
+  claim every moves: [Move] {
+    if style is :gentle
+        and at == 0
+        and not herd.was_first_shielded
+        and moves.size == seats - 1
+        and every move in moves { dapples_gently(move) }
+        and dapples_gained(horses, 0, moves) is some(count) {
+      result.look.dapples == horses[0].look.dapples + count
+    }
+  } by {
+    first_horse_is_dappled_each_time(horses, moves)
+  }
+
   if style is :usual or at > 0 { return after_passes(herd.horses, at, herd.picks_left) }
 
   // Each gentle rival keeps or dapples the first horse. If the second kept one from in front of
