@@ -83,8 +83,6 @@ pub fn as_returned(herd: PassedHerd, at: Size, style: Style) -> Horse {
         and dapples_gained(horses, 0, moves) is some(count) {
       result.look.dapples == horses[0].look.dapples + count
     }
-  } by {
-    first_horse_is_dappled_each_time(horses, moves)
   }
 
   if style is :usual or at > 0 { return after_passes(herd.horses, at, herd.picks_left) }

@@ -27,17 +27,6 @@ proof fn last_horse_is_dappled(herd: [Horse], at: Int, moves: [Move]) {
   }
 }
 
-// A gentle rival that doesn't keep the first horse dapples it, and it stays the first.
-proof fn first_horse_is_dappled_each_time(herd: [Horse], moves: [Move]) {
-  require herd.size <= Size.max_items(), every move in moves { dapples_gently(move) }
-
-  claim if dapples_gained(herd, 0, moves) is some(count) { count == moves.size }
-
-  if moves.first() is some(move) and move.is_allowed(herd) {
-    first_horse_is_dappled_each_time(herd.without(move.keep), moves[1..])
-  }
-}
-
 // From the player's view, the hints are for its own herd and stable, and for the stable of the
 // painter that a turn hands that herd to.
 pub proof fn view_has_the_right_stables(game: Game) {
