@@ -7,28 +7,26 @@ None.
 1. On each turn I keep exactly one horse, and exactly one other horse of that herd gains one dapple,
    if there is another. The rest go to my neighbor.
 2. A dapple is never removed or moved, and no horse is lost or copied.
-3. No horse scores in more than one team, and I only score for horses that I own.
-4. My score is the best that any legal grouping of my horses could make.
-5. A rival never peeks. It knows only the face-up stables and the herds that it has held itself.
-6. A slip never costs me a turn: a move is played only when I give both its letters together, or
+3. My score is the best that any legal grouping of my horses could make. No horse scores in more than
+   one team, and I only score for horses that I own. The winner has the best score.
+4. Nobody peeks. A rival knows only the face-up stables and the herds that it has held itself. The
+   coach's advice and plans depend only on the stables, the herds that I've held and whether the
+   rivals are gentle.
+5. A rival remembers every herd that it has passed this round.
+6. A gentle rival never keeps a horse when another in its herd would add more to its score.
+7. A slip never costs me a turn: a move is played only when I give both its letters together, or
    press Enter after it's shown. No line but `quit` ends the game early.
-7. A rival remembers every herd that it has passed this round.
-8. The winner has the best score.
+8. Leaving, even by Ctrl-C, loses no move that I've played. A game that I take up again goes on
+   exactly as if I'd never left, with everyone's memory intact.
 9. The hints are true: each, in every column and for every size of herd, is what that horse would
    add to that stable, in a state in which it could really get there. No hint or `!` leaves out a
    dapple that gentle rivals are sure to put on a herd's first horse. On other horses, only a
    forced dapple is counted.
-10. A game that I take up again goes on exactly as if I'd never left, with everyone's memory intact.
-11. No line of the game is wider than 80 columns.
-12. The coach never peeks. Its advice and plans depend only on the stables, the herds that I've held
-    and whether the rivals are gentle.
-13. Asking the coach changes nothing: my chosen horse or waiting move stays, and the game goes on as
+10. The coach doesn't mislead me. Its move is always allowed, every number that it shows is true of
+    the best grouping, and no plan that I could still get is called out of reach.
+11. Asking the coach changes nothing: my chosen horse or waiting move stays, and the game goes on as
     if I hadn't asked.
-14. The coach's move is always allowed, and every number that it shows is true of the best grouping.
-15. A gentle rival never keeps a horse when another in its herd would add more to its score.
-16. Without `--gentle`, every deal and every rival's move is as it was before there was such an option.
-17. No plan that I could still get is called out of reach.
-18. Leaving by Ctrl-C loses no move that I've played.
+12. No line of the game is wider than 80 columns.
 
 ## Other rules
 - Every stable is face up. Where a dapple was painted stays secret until that horse is seen again.
@@ -86,7 +84,7 @@ None.
 - The same seed, rivals and moves always give the same game. No file is written.
 - Leaving after at least one move prints `--seed` and `--moves`, with every move since the deal in
   lower case. A move that's half chosen or waiting isn't listed. A gentle game has `--gentle`
-  between them, since rule 10 needs the same rivals. The options stay on one line, which loses its
+  between them, since rule 8 needs the same rivals. The options stay on one line, which loses its
   indent if it would otherwise pass 80 columns.
 - `--moves` takes up to 17 pairs, in either case. It's refused without `--seed`, or for an odd length,
   anything but letters, too many pairs or a move that isn't allowed on its turn. Then only a message
