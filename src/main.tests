@@ -203,36 +203,6 @@ test "a wrong --moves prints only what's wrong" with scenarios {
   })
 }
 
-test "from a herd of five, a hint counts the dapple that's gained on the way back" with scenarios {
-  with_tool(() => {
-    // The player has two bay 2s, and Flint can only join them if it's left alone.
-    rows = run_command("--seed 4 --moves jdidaeacaf", input: "e\n").stdout
-      .lines()
-      .filter(line => line.contains("Flint") and line.contains(">"))
-      .map(line => copy line)
-    expect rows == ["  b  Flint   bay 1 > 2       -          spoils +5 to +0"]
-  })
-}
-
-test "against gentle rivals, the top row's hint counts their three dapples" with scenarios {
-  with_tool(() => {
-    // The player keeps a bay 2, and Bonnie can only come back as a bay 4 or a bay 5.
-    rows = run_command("--seed 1138 --gentle --moves hahagf", input: "a\n").stdout
-      .lines()
-      .filter(line => line.contains("Bonnie") and line.contains(">"))
-      .map(line => copy line)
-    expect rows == ["  b  Bonnie   bay 1 > 2       -               -"]
-  })
-}
-
-test "plans leaves out a horse that's in none of the herds" with scenarios {
-  with_tool(() => {
-    stdout = run_command("--seed 0 --gentle --moves {"ab".repeat(15)}", input: "plans\n").stdout
-    expect not stdout.contains("black 0 +5")
-    expect stdout.contains("\n  a  Pickle  black 3     gray 3 +2\n")
-  })
-}
-
 test "the coach doesn't keep the last chestnut in the hope of another" with scenarios {
   with_tool(() => {
     options = "--seed 1051 --moves feeagdgdecdabccabahagafdaeadadcaba"
@@ -244,104 +214,133 @@ test "the coach doesn't keep the last chestnut in the hope of another" with scen
 const rules: [u8] = embed "rules.txt"
 const transcripts = embed "transcripts/"  // Each has all that follows the opening rules.
 
-fn whole_transcript(deal: Str, file: Str) -> Text {
+// All that a game with these options prints, if it goes as this file has it.
+fn whole_transcript(file: Str, options: Str) -> Text {
   (_, transcript) = transcripts.first_where(((name, _)) => name == file) else panic("no such file")
-  "DAPPLE AND PASS ({deal})\n\n{rules.utf8_lossy()}\n{transcript.utf8_lossy()}"
+  (_, some(from_seed)) = options.cut_text("--seed ") else panic("a transcript needs a seed")
+  (seed, _) = from_seed.cut(' ')
+  rivals = if options.contains("--gentle") { ", gentle rivals" } else { "" }
+  "DAPPLE AND PASS (seed {seed}{rivals})\n\n{rules.utf8_lossy()}\n{transcript.utf8_lossy()}"
 }
 
 test "the owner's transcripts are printed exactly" with scenarios {
+  set_time_limit(120s)
   with_tool(() => {
-    (file, seed, options, typed) = each(
-      ("slip.txt", 7, "", "c\nb\nb\nback\nc\nf\n\n"),
-      ("teams_while_waiting.txt", 7, "", "a\nb\nteams\nquit\n"),
-      ("two_horses.txt", 7, " --moves abababababababab", "b\n\nquit\n"),
-      ("memory_after_resuming.txt", 7, " --moves cfabbada", "memory\nc\na\nd e\nquit\n"),
-      ("narrow_grid.txt", 3, " --moves ababababababababababababababababab", "a b\n"),
-      ("grid_that_fits.txt", 0, " --moves abababababababababababababab", ""),
-      ("five_troika.txt", 4, " --moves jdidaeacaf", "e\nquit\n"),
-      ("five_in_round_two.txt", 128, " --moves jbbcabgcedebdacabadabfedfcec", "e\nquit\n"),
-      ("five_with_gold.txt", 169, " --moves jihfhfbdcd", "a\nquit\n"),
-      ("six_five_four.txt", 7, " --moves cfababab", "a\nb c\na\nmemory\nback\nb\nc\n\na\nquit\n"),
-      ("six_horses.txt", 4, " --moves jdidaeac", "a\nquit\n"),
+    (file, options, typed) = each(
+      // Typing a move, and leaving.
+      ("slip.txt", "--seed 7", "c\nb\nb\nback\nc\nf\n\n"),
+      ("teams_while_waiting.txt", "--seed 7", "a\nb\nteams\nquit\n"),
+      (
+        "refusals_and_short_commands.txt",
+        "--seed 7",
+        "q\n\nk\na a\ncf\nm\nc\nc\nQ\n\nf\ncf\na k\nC,F\r\nt\n?\nquit\n",
+      ),
+      ("ends_on_a_blank.txt", "--seed 7 --moves CFaB", "a\nb\n "),
+      ("usual_two_turns.txt", "--seed 3", "a b\na b\nquit\n"),
+      ("two_horses.txt", "--seed 7 --moves abababababababab", "b\n\nquit\n"),
+      ("memory_after_resuming.txt", "--seed 7 --moves cfabbada", "memory\nc\na\nd e\nquit\n"),
+      ("gentle_opening.txt", "--seed 7 --gentle", "quit\n"),
+      (
+        "gentle_longest_options.txt",
+        "--seed -9223372036854775808 --gentle --moves ababababababababababababababababab",
+        "quit\n",
+      ),
+
+      // The stables, and the end of the game.
+      ("narrow_grid.txt", "--seed 3 --moves ababababababababababababababababab", "a b\n"),
+      ("grid_that_fits.txt", "--seed 0 --moves abababababababababababababab", ""),
+      ("own_win.txt", "--seed 1051 --moves feeagdgdecdabccabahagafdaeadadcaba", "a\n\n"),
+      (
+        "gentle_shared_win.txt",
+        "--seed 51 --gentle --moves abiaabababbaababababiagabafaabbaab",
+        "a b\nadvice\n",
+      ),
+
+      // The forced dapple. In the first, Flint can only join the player's bay 2s if left alone.
+      ("five_troika.txt", "--seed 4 --moves jdidaeacaf", "e\nquit\n"),
+      ("five_in_round_two.txt", "--seed 128 --moves jbbcabgcedebdacabadabfedfcec", "e\nquit\n"),
+      ("five_with_gold.txt", "--seed 169 --moves jihfhfbdcd", "a\nquit\n"),
+      (
+        "six_five_four.txt",
+        "--seed 7 --moves cfababab",
+        "a\nb c\na\nmemory\nback\nb\nc\n\na\nquit\n",
+      ),
+      ("six_horses.txt", "--seed 4 --moves jdidaeac", "a\nquit\n"),
+
+      // The gentle rivals' dapples. In the first, Bonnie can only come back as a bay 4 or a bay 5.
+      ("gentle_top_row.txt", "--seed 1138 --gentle --moves hahagf", "a\nadvice\nquit\n"),
+      (
+        "gentle_five_and_four.txt",
+        "--seed 37 --gentle --moves jagagcdadcdebccaabecfehgeacf",
+        "a\nback\nb\nback\na b\na\nquit\n",
+      ),
+      ("gentle_marks.txt", "--seed 2 --gentle --moves gffaeaed", "memory\nplans\nquit\n"),
+
+      // The coach.
+      ("coach_on_turn_one.txt", "--seed 7", "advise\nrules\nplans\nadvice\nquit\n"),
       (
         "coach_at_each_question.txt",
-        7,
-        " --moves cfabbada",
+        "--seed 7 --moves cfabbada",
         "advice\nc\nadvice\nd\nplans\nadvice\n\nquit\n",
       ),
-      ("coach_with_five.txt", 4, " --moves jdidaeacaf", "e\nadvice\nplans\nquit\n"),
-      ("coach_with_both_hints.txt", 48, " --moves fdifeheafd", "advice\nquit\n"),
-      ("coach_with_four.txt", 12, " --moves gaiaeabacdba", "memory\nplans\nadvice\nquit\n"),
-      ("coach_in_round_two.txt", 13, " --moves jaacacbccbcedaabbabihf", "ADVICE\n Plans \nquit\n"),
+      ("coach_with_five.txt", "--seed 4 --moves jdidaeacaf", "e\nadvice\nplans\nquit\n"),
+      ("coach_with_both_hints.txt", "--seed 48 --moves fdifeheafd", "advice\nquit\n"),
+      ("coach_with_four.txt", "--seed 12 --moves gaiaeabacdba", "memory\nplans\nadvice\nquit\n"),
+      (
+        "coach_in_round_two.txt",
+        "--seed 13 --moves jaacacbccbcedaabbabihf",
+        "ADVICE\n Plans \nquit\n",
+      ),
       (
         "coach_at_the_end.txt",
-        22,
-        " --moves jhbagfcacbabdacabahihafhfedaabcbca",
+        "--seed 22 --moves jhbagfcacbabdacabahihafhfedaabcbca",
         "plans\nadvice\nb\nadvice\na b\n",
       ),
-      ("coach_on_turn_one.txt", 7, "", "advise\nrules\nplans\nadvice\nquit\n"),
-      ("usual_two_turns.txt", 3, "", "a b\na b\nquit\n"),
+      ("gentle_coach.txt", "--gentle --seed 4", "advice\nplans\nrules\nquit\n"),
+      (
+        "gentle_change_of_round.txt",
+        "--seed 51 --gentle --moves abiaabababbaabab",
+        "memory\nplans\na b\nmemory\nplans\nadvice\n",
+      ),
+
+      // What's out of reach. In the first, no herd has the black 0 that would go with Pickle.
+      (
+        "gentle_plans_out_of_reach.txt",
+        "--seed 0 --gentle --moves ababababababababababababababab",
+        "memory\nplans\nquit\n",
+      ),
       (
         "plans_on_turns_three_and_four.txt",
-        5,
-        " --moves hgafeaaebacaabcabajhgf",
+        "--seed 5 --moves hgafeaaebacaabcabajhgf",
         "plans\nf e\nmemory\nplans\nquit\n",
       ),
       (
         "coach_at_a_dead_end.txt",
-        1051,
-        " --moves feeagdgdecdabccabahagafdaeadadcaba",
+        "--seed 1051 --moves feeagdgdecdabccabahagafdaeadadcaba",
         "plans\nadvice\nquit\n",
       ),
       (
         "coach_within_reach.txt",
-        8,
-        " --moves jagaeaeffbdccbacbafbciadcabdabad",
+        "--seed 8 --moves jagaeaeffbdccbacbafbciadcabdabad",
         "memory\nplans\nadvice\nquit\n",
       ),
-    )
-    stdout = whole_transcript("seed {seed}", file)
-    expect run_command("--seed {seed}{options}", input: typed)
-      == CommandResult { exit_code: 0, stdout }
-  })
-}
 
-test "the owner's transcripts of gentle games are printed exactly" with scenarios {
-  with_tool(() => {
-    (file, seed, options, typed) = each(
-      ("gentle_opening.txt", 7, "--seed 7 --gentle", "quit\n"),
-      ("gentle_coach.txt", 4, "--gentle --seed 4", "advice\nplans\nrules\nquit\n"),
+      // Whole games.
       (
         "gentle_game.txt",
-        7,
         "--seed 7 --gentle",
         "a j\na i\na h\ng a\na f\na e\na d\nb c\na b\n"
           + "j a\nb i\ne h\nf g\na f\nd e\na d\na c\na b\n",
       ),
-      ("gentle_game_of_a_b.txt", 3, "--gentle --seed 3", "a b\n".repeat(18)),
+      ("gentle_game_of_a_b.txt", "--gentle --seed 3", "a b\n".repeat(18)),
       (
         "gentle_game_with_advice.txt",
-        12,
         "--seed 12 --gentle",
         "g a\ne a\nadvice\ng\nd\n\ng d\ne a\nadvice\nb\na\n\na b\nb c\nb a\n"
           + "i c\nd b\ne a\nadvice\na\nb\n\nmemory\nteams\nc a\nc d\nd b\na b\na b\n",
       ),
-      ("gentle_top_row.txt", 1138, "--seed 1138 --gentle --moves hahagf", "a\nadvice\nquit\n"),
-      (
-        "gentle_five_and_four.txt",
-        37,
-        "--seed 37 --gentle --moves jagagcdadcdebccaabecfehgeacf",
-        "a\nback\nb\nback\na b\na\nquit\n",
-      ),
-      ("gentle_marks.txt", 2, "--seed 2 --gentle --moves gffaeaed", "memory\nplans\nquit\n"),
-      (
-        "gentle_plans_out_of_reach.txt",
-        0,
-        "--seed 0 --gentle --moves ababababababababababababababab",
-        "memory\nplans\nquit\n",
-      ),
     )
-    stdout = whole_transcript("seed {seed}, gentle rivals", file)
+    stdout = whole_transcript(file, options)
     expect run_command(options, input: typed) == CommandResult { exit_code: 0, stdout }
   })
 }
