@@ -1,10 +1,9 @@
 // Predicts which horses will come back around the table, from what one painter knows.
 import ./appraisal { Appraiser }
 import ./game { View, seats }
-import ./hints { as_returned }
 import ./horses { Look, looks_of }
 import ./reach { Reach }
-import ./recollection { PassedHerd, listed_in_memory }
+import ./returning { PassedHerd, as_returned, returning_herds }
 import ./rivals { Style }
 
 // One painter's guess at the tastes of the other three, in the order that they get its herds.
@@ -43,10 +42,5 @@ pub fn Forecast.survivors(edit self, herd: PassedHerd) -> List<Look> {
 
 // The horses that should come back from the remembered herds that are still going around.
 pub fn Forecast.expected_back(edit self, view: View) -> List<Look> {
-  var expected = List<Look>()
-  for passes in 1..seats {
-    if listed_in_memory(view, passes) is some(herd) { expected.append(@survivors(herd)) }
-  }
-
-  expected
+  returning_herds(view).flat_map(herd => @survivors(herd))
 }

@@ -1,8 +1,9 @@
 // What keeping a horse would set up. All of it is worked out from a View, so it can't peek.
 import ./game { View }
 import ./horses { Coat, Look, looks_of }
-import ./reach { Reach, can_be_sought, could_come_back }
+import ./reach { Reach, can_be_sought }
 import ./replies { letter }
+import ./returning { could_come_back }
 import ./rivals { Style }
 import ./scoring { points_added }
 import ./standings { columns }

@@ -48,19 +48,6 @@ test set_up_from {
   "bay 2, bay 2, bay 1, gray 0"                  => "bay 2 +4"
 }
 
-test "a remembered horse gains a dapple only if it comes back alone" {
-  (others, expected) = each(
-    ("gray 0, gray 0", ""),
-    ("gray 0, gray 0, gray 0", "bay 3"),
-    ("gray 0, gray 0, gray 0, gray 0", "bay 2"),
-  )
-  herd = named("{others}, bay 2", "Passed")
-  turns_since = each(0..3)
-  var view = View { ..view_of("black 0"), passed: [herd] + List.filled(turns_since, List<Horse>()) }
-  for at in 0..turns_since { view.stables[at + 1].push(herd[at]) }
-  expect could_come_back(view, :usual, 0).filter(it => it.coat == :bay) == looks(expected)
-}
-
 test "a remembered horse that has been kept since marks nothing" {
   herd = named("bay 2, gray 0, gray 0, gray 0, gray 0", "Passed")
   var view = View { ..view_of("bay 2"), passed: [herd] }

@@ -5,6 +5,7 @@ import ./horses { Horse }
 import ./moves { Move }
 import ./recollection { change_since_passed }
 import ./replies { Mistake, letter }
+import ./returning { comes_back, horses_left, is_dapple_forced }
 import ./rivals { Style }
 import ./scoring
 import ./standings { columns, painter_name, player, stables_grid }
@@ -15,9 +16,6 @@ pub fn turn_heading(game: Game) -> Text {
   if game.painters[player].stable.is_empty() { return "\n{title}\n" }
   "\n{title}\n\n{stables_grid(game)}\n"
 }
-
-// A herd comes back if it still has a horse once each of the four painters has kept one.
-pub fn comes_back(herd: [Horse]) -> Bool { herd.size > seats }
 
 pub fn neighbor_name(game: Game) -> Text { painter_name(game.seat_after(player, 1)) }
 
@@ -47,8 +45,8 @@ pub fn ask_keep(game: Game) -> Text {
   }
 
   fate = if comes_back(view.herd) {
-    "This herd goes to {neighbor}, and {view.herd.size - seats} of it will come back to you."
-  } else if view.herd.size == 2 {
+    "This herd goes to {neighbor}, and {horses_left(view.herd, seats)} of it will come back to you."
+  } else if is_dapple_forced(view.herd, 1) {
     "The horse that you don't keep gets your dapple, and goes to {neighbor}.\n"
       + "The points for {neighbor} count that dapple."
   } else {
@@ -77,7 +75,7 @@ pub fn ask_dapple(game: Game, style: Style, keep: Size) -> Text {
   }
 
   var notes = ""
-  if view.herd.size - seats == 1 {
+  if is_dapple_forced(view.herd, seats) {
     notes += "The horse that comes back has to gain a dapple on its way.\n"
       + "The points if it comes back count that dapple.\n"
   }

@@ -1,10 +1,8 @@
 // Which horses the player could still get. It's worked out from a View, so it can't peek.
 import ./deck { card_count, fewest_dapples }
 import ./game { View, herd_size, rounds, seats }
-import ./hints { as_returned }
 import ./horses { Coat, Look }
-import ./questions { comes_back }
-import ./recollection { PassedHerd, listed_in_memory }
+import ./returning { could_come_back }
 import ./rivals { Style }
 
 // The horses that aren't ruled out, once the player has kept one of its herd.
@@ -49,18 +47,4 @@ fn is_used_up(coat: Coat, view: View, keep: Size) -> Bool {
   stabled =
     view.stables[0] + view.stables[1] + view.stables[2] + view.stables[3] + [view.herd[keep]]
   stabled.count(horse => horse.look.coat == coat) == card_count(coat)
-}
-
-// How the rest of this herd, and the horses that `memory` lists, could come back to the player.
-pub fn could_come_back(view: View, style: Style, keep: Size) -> List<Look> {
-  var herds = List<PassedHerd>()
-  if comes_back(view.herd) {
-    herds.push(PassedHerd { horses: view.herd[..keep] + view.herd[keep + 1..] })
-  }
-
-  for passes in 1..seats {
-    if listed_in_memory(view, passes) is some(herd) { herds.push(herd) }
-  }
-
-  herds.flat_map(herd => List.filled_by(herd.horses.size, at => as_returned(herd, at, style).look))
 }

@@ -1,7 +1,6 @@
 import ./deck
 import ./game { herd_size }
-import ./helpers { look, named }
-import ./hints { as_returned }
+import ./helpers { look }
 import ./moves { Move }
 
 // Everyone keeps the first horse and dapples the second. The player starts with ten of bay 0.
@@ -41,20 +40,4 @@ test "a horse that comes back shows what happened to it" {
   expect change_since_passed(view.herd[1], view) == "as you left it"
   early = game_after(3).view(player)
   expect change_since_passed(early.herd[0], early) == ""
-}
-
-test "whatever gentle rivals keep, the first horse that's listed comes back just as counted" {
-  left = named(List.filled(each(4..herd_size), "bay 1").join(", "))
-  var herd = copy left, view = View { herd: [], passed: [left], stables: [[], [], [], []] }
-  var counted = List<Horse>()
-  for seat in 1..seats {
-    listed = listed_in_memory(view, seat) else panic("the herd comes back")
-    counted.push(as_returned(listed, 0, :gentle))
-    keep = each(0..herd.size)
-    view.stables[seat].push(herd[keep])
-    view.passed.push([])
-    herd = Move { keep, dapple: if keep == 0 { 1 } else { 0 } }.hand_on(herd)
-  }
-
-  expect counted.all(horse => herd.has(horse) or not is_in(herd, horse))
 }

@@ -5,7 +5,7 @@ import ./game { View }
 import ./gentle { gentle_move }
 import ./horses { looks_of }
 import ./moves { Move, allowed_moves }
-import ./recollection { PassedHerd }
+import ./returning { PassedHerd }
 
 // Beside a point that a rival can take now, spite is how much it minds a point for its neighbor,
 // and patience is how much it values one that should come back to it.
