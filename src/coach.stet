@@ -6,7 +6,8 @@ import ./hints { keep_hint }
 import ./moves { Move, allowed_moves }
 import ./questions { dapple_headings, dapple_hints }
 import ./replies { letter }
-import ./rivals { Rival, Style }
+import ./rivals { Rival }
+import ./styles { Style }
 
 // Otto's move in the player's seat, among those that keep any horse that's been chosen. Unlike
 // Otto, the coach counts the dapples that a horse is sure to gain before it comes back, and

@@ -4,7 +4,7 @@ import ./game { View, seats }
 import ./horses { Look, looks_of }
 import ./reach { Reach }
 import ./returning { PassedHerd, as_returned, returning_herds }
-import ./rivals { Style }
+import ./styles { Style }
 
 // One painter's guess at the tastes of the other three, in the order that they get its herds.
 pub type Forecast {

@@ -2,8 +2,7 @@
 import ./game { View }
 import ./horses { looks_of }
 import ./moves { Move }
-import ./scoring { points_added }
-import ./standings { score }
+import ./scoring { points_added, score }
 
 // Any dapple passes over only the horse that's kept.
 pub spec fn dapples_gently(move: Move) -> Bool {

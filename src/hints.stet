@@ -5,9 +5,9 @@ import ./game { Game, View }
 import ./horses { Horse, looks_of }
 import ./moves { Move }
 import ./returning { PassedHerd, after_passes, as_returned }
-import ./rivals { Style }
-import ./scoring { points_added }
-import ./standings { player, score }
+import ./scoring { points_added, score }
+import ./seating { player }
+import ./styles { Style }
 
 // The points that one horse would add to each stable.
 pub data Hint { for_player: Int, for_neighbor: Int }

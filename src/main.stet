@@ -5,8 +5,8 @@ import sockets
 import tasks
 import ./deck
 import ./resuming
-import ./rivals { Style }
 import ./session { NotAllowed, Session }
+import ./styles { Style }
 
 // Dapple and Pass: draft horses into teams, against three computer painters.
 data Options {

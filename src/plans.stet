@@ -1,12 +1,12 @@
 // What keeping a horse would set up. All of it is worked out from a View, so it can't peek.
 import ./game { View }
 import ./horses { Coat, Look, looks_of }
+import ./layout { columns }
 import ./reach { Reach, can_be_sought }
 import ./replies { letter }
 import ./returning { could_come_back }
-import ./rivals { Style }
 import ./scoring { points_added }
-import ./standings { columns }
+import ./styles { Style }
 
 // A horse to look for, and what it would add to the player's stable.
 data Plan { look: Look, points: Int, is_marked: Bool }

@@ -2,13 +2,15 @@
 import ./game { Game, View, herd_size, rounds, seats }
 import ./hints { keep_hint, points_if_back, points_if_passed }
 import ./horses { Horse }
+import ./layout { columns }
 import ./moves { Move }
 import ./recollection { change_since_passed }
 import ./replies { Mistake, letter }
 import ./returning { comes_back, horses_left, is_dapple_forced }
-import ./rivals { Style }
 import ./scoring
-import ./standings { columns, painter_name, player, stables_grid }
+import ./seating { neighbor_name, player }
+import ./standings { stables_grid }
+import ./styles { Style }
 
 pub fn turn_heading(game: Game) -> Text {
   turn = herd_size - game.painters[player].herd.size + 1
@@ -16,8 +18,6 @@ pub fn turn_heading(game: Game) -> Text {
   if game.painters[player].stable.is_empty() { return "\n{title}\n" }
   "\n{title}\n\n{stables_grid(game)}\n"
 }
-
-pub fn neighbor_name(game: Game) -> Text { painter_name(game.seat_after(player, 1)) }
 
 fn gain(points: Int) -> Text {
   if points == 0 { "-" } else { "+{points}" }

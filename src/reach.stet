@@ -3,7 +3,7 @@ import ./deck { card_count, fewest_dapples }
 import ./game { View, herd_size, rounds, seats }
 import ./horses { Coat, Look }
 import ./returning { could_come_back }
-import ./rivals { Style }
+import ./styles { Style }
 
 // The horses that aren't ruled out, once the player has kept one of its herd.
 pub type Reach {

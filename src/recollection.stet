@@ -1,8 +1,9 @@
 // Gives the player the same memory that the rivals have.
 import ./game { Game, View, seats }
 import ./horses { Horse }
+import ./layout { columns }
 import ./returning { returning_herds }
-import ./standings { columns, painter_name, player }
+import ./seating { painter_name, player }
 
 // Says what the others did to a horse that has come back. It's empty for a horse that's new.
 pub fn change_since_passed(horse: Horse, view: View) -> Text {

@@ -3,7 +3,8 @@ import ./game { View }
 import ./helpers { best_points }
 import ./horses { Horse }
 import ./moves { Move }
-import ./rivals { Rival, Style }
+import ./rivals { Rival }
+import ./styles { Style }
 
 pub data Referee {
   style: Style,

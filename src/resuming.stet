@@ -1,9 +1,9 @@
 // Writes down an unfinished game, as the options that take it up again, and reads them back.
+import ./layout { fits_screen }
 import ./moves { Move }
 import ./replies { letter }
-import ./rivals { Style }
 import ./session { Session }
-import ./standings { fits_screen }
+import ./styles { Style }
 
 const max_moves = 17  // One more would end the game.
 

@@ -1,7 +1,7 @@
 import random
 import ./deck
 import ./moves { allowed_moves }
-import ./standings { player }
+import ./seating { player }
 
 test "a game that's taken up after any move is the one that was left" {
   set_time_limit(120s)

@@ -6,7 +6,7 @@ import ./game { View, seats }
 import ./gentle { dapples_gently }
 import ./horses { Horse, Look }
 import ./moves { Move }
-import ./rivals { Style }
+import ./styles { Style }
 
 // How many of a herd are left once so many painters have each kept a horse.
 pub fn horses_left(herd: [Horse], picks: Size) -> Int { herd.size - picks }

@@ -6,6 +6,7 @@ import ./gentle { gentle_move }
 import ./horses { looks_of }
 import ./moves { Move, allowed_moves }
 import ./returning { PassedHerd }
+import ./styles { Style }
 
 // Beside a point that a rival can take now, spite is how much it minds a point for its neighbor,
 // and patience is how much it values one that should come back to it.
@@ -14,9 +15,6 @@ pub table Rival | title: Str | spite: F64 | patience: F64 {
   otto          | "Otto"     | 0.3        | 0.5
   wren          | "Wren"     | 0.1        | 0.7
 }
-
-// How all three rivals play, from the deal to the end.
-pub type Style = usual | gentle
 
 // A rival is given a View and never the Game, so it has nothing to peek at.
 pub fn Rival.move_in(self, style: Style, view: View) -> Move uses nothing {

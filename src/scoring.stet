@@ -1,5 +1,5 @@
 // Finds the grouping of a stable into teams that scores the most.
-import ./horses { Look }
+import ./horses { Horse, Look, looks_of }
 import ./teams { Team, teams_with }
 
 pub data Grouping { teams: List<Team> = [], points: Int = 0 }
@@ -55,6 +55,16 @@ pub fn best_grouping(stable: [Look]) -> Grouping {
   // In sorted order, different choices mostly leave the same horses over, which are solved once.
   var search = Search {}
   search.solve(stable.sorted_by(look => look.sort_key()))
+}
+
+pub fn score(stable: [Horse]) -> Int {
+  spec looks = stable.map(horse => horse.look)
+  claim any teams: [Team] { is_legal(teams, looks) and total_points(teams) == result }
+  claim every teams: [Team] {
+    if is_legal(teams, looks) { total_points(teams) <= result }
+  }
+
+  best_grouping(looks_of(stable)).points
 }
 
 // How much the stable's score would rise with one more horse.

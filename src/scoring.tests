@@ -2,9 +2,9 @@ import random
 import ./helpers { look, looks, model_team_points }
 import ./horses { Coat }
 
-fn score(stable: Str) -> Int { best_grouping(looks(stable)).points }
+fn score_of(stable: Str) -> Int { best_grouping(looks(stable)).points }
 
-test score {
+test score_of {
   ""                                         => 0
   "bay 0, gray 1, bay 2"                     => 0
   "bay 2, bay 2"                             => 4
@@ -27,8 +27,8 @@ test "a horse that two teams want scores in only one" {
 }
 
 test "the richest team is passed over when smaller ones make more" {
-  expect score("bay 0, bay 1, bay 2, bay 3, bay 4, bay 5") == 14
-  expect score("bay 1, bay 1, black 1, black 1, gray 1, gray 1, chestnut 1") == 12
+  expect score_of("bay 0, bay 1, bay 2, bay 3, bay 4, bay 5") == 14
+  expect score_of("bay 1, bay 1, black 1, black 1, gray 1, gray 1, chestnut 1") == 12
 }
 
 // Tries every way to split the horses into groups.

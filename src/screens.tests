@@ -6,9 +6,9 @@ import ./helpers { best_points, looks, model_grid, model_team_points }
 import ./horses { Coat, Horse, Look }
 import ./moves { Move, allowed_moves }
 import ./referee { Referee }
-import ./rivals { Style }
 import ./session { Session }
 import ./standings { team_sheets, verdict }
+import ./styles { Style }
 
 const painters: List<Text> = ["You", "Mabel", "Otto", "Wren"]
 

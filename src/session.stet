@@ -5,12 +5,13 @@ import ./gentle { gentle_move }
 import ./horses { Horse, looks_of }
 import ./moves { Move }
 import ./plans { plans_table }
-import ./questions { ask_dapple, ask_keep, ask_to_confirm, neighbor_name, turn_heading }
+import ./questions { ask_dapple, ask_keep, ask_to_confirm, turn_heading }
 import ./recollection { herds_on_the_way }
 import ./replies { Choice }
-import ./rivals { Style }
-import ./scoring { points_added }
-import ./standings { dapples_table, painter_name, player, rival_at, score, team_sheets, verdict }
+import ./scoring { points_added, score }
+import ./seating { neighbor_name, painter_name, player, rival_at }
+import ./standings { dapples_table, team_sheets, verdict }
+import ./styles { Style }
 
 const rules_file: [u8] = embed "rules.txt"
 

@@ -1,44 +1,11 @@
 // Describes the stables and their scores.
-import unicode
 import unicode/wrapping
 import ./game { Game, Seat, seats }
 import ./horses { Coat, Horse, Look, looks_of }
-import ./rivals { Rival }
-import ./scoring { best_grouping, is_legal, total_points }
+import ./layout { columns, fits_screen }
+import ./scoring { best_grouping, score }
+import ./seating { painter_name, player }
 import ./teams { Team }
-
-// The player has the first seat, and the rivals have the rest in the order of their table.
-pub const player: Seat = 0
-
-pub fn rival_at(seat: Seat) -> Rival? {
-  // What's claimed of the rivals says nothing of a seat without one, which plays the player's move.
-  claim (result is none) == (seat == player)
-
-  Rival.all.get(seat - 1)
-}
-
-pub fn painter_name(seat: Seat) -> Text { rival_at(seat)?.title else "You" }
-
-pub fn score(stable: [Horse]) -> Int {
-  spec looks = stable.map(horse => horse.look)
-  claim any teams: [Team] { is_legal(teams, looks) and total_points(teams) == result }
-  claim every teams: [Team] {
-    if is_legal(teams, looks) { total_points(teams) <= result }
-  }
-
-  best_grouping(looks_of(stable)).points
-}
-
-const screen_width = 80
-
-pub fn fits_screen(text: Str) -> Bool {
-  text.lines().all(line => line.char_count() <= screen_width)
-}
-
-// Lines up the columns, and indents the rows.
-pub fn columns(rows: [List<Text>]) -> Text {
-  unicode.format_table(rows, []).lines().map(line => "  {line.trim_end()}").join("\n")
-}
 
 // A column for each painter, with the dapples of each horse that it has of each coat.
 pub fn stables_grid(game: Game) -> Text {

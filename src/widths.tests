@@ -10,9 +10,10 @@ import ./questions { ask_dapple, ask_keep, ask_to_confirm, turn_heading }
 import ./recollection { herds_on_the_way }
 import ./replies { letter }
 import ./resuming
-import ./rivals { Style }
+import ./seating { player }
 import ./session { Session }
-import ./standings { player, stables_grid, team_sheets }
+import ./standings { stables_grid, team_sheets }
+import ./styles { Style }
 
 // A card is printed with up to 3 dapples, and the last horse of a herd can have gained 9 more.
 const most_dapples = 12
