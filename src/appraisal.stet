@@ -17,14 +17,14 @@ pub type Appraiser {
   stable: List<Look>,
   points: Int,
   expected: List<Look>,  // The horses that the painter expects to see again.
-  reach: Reach?,         // The horses that it hopes for. If this is none, it hopes for any.
+  reach: Reach,          // The horses that it hopes for.
   appraised: Map<Look, F64> = Map(),
 }
 
 pub fn Appraiser.new(
   stable: [Look],
   expected: [Look] = [],
-  take reach: Reach? = none,
+  take reach: Reach = :unlimited,
 ) -> Appraiser {
   Appraiser { stable, points: best_grouping(stable).points, expected, reach }
 }
@@ -48,9 +48,7 @@ pub fn Appraiser.worth(edit self, look: Look) -> F64 {
 fn Appraiser.hope(self, team: Team, stable: [Look], points_now: Int) -> F64 {
   // There's no hope of a team that lacks a horse that's out of reach.
   claim every look: Look {
-    if @reach is some(reach) and not reach.has(look) and team.needs(look) > stable.count_of(look) {
-      result == 0.0
-    }
+    if not @reach.has(look) and team.needs(look) > stable.count_of(look) { result == 0.0 }
   }
 
   var others = copy stable, missing = List<Look>()
@@ -60,7 +58,7 @@ fn Appraiser.hope(self, team: Team, stable: [Look], points_now: Int) -> F64 {
 
   turns_left = rounds * herd_size - stable.size
   if missing.is_empty() or missing.size > min(turns_left, 2) { return 0.0 }
-  if @reach is some(reach) and not missing.all(look => reach.has(look)) { return 0.0 }
+  if not missing.all(look => @reach.has(look)) { return 0.0 }
   usual_odds = min(odds_per_turn * F64(turns_left), best_odds)
   var odds = 1.0, unclaimed = copy @expected
   for look in missing {
@@ -79,7 +77,7 @@ fn Appraiser.hope(self, team: Team, stable: [Look], points_now: Int) -> F64 {
 pub fn Appraiser.favorite(edit self, herd: [Look]) -> Size {
   require not herd.is_empty()
 
-  herd.map(look => @worth(look)).find_max_by(worth => worth) else panic("the herd isn't empty")
+  herd.find_max_by(look => @worth(look)) else panic("the herd isn't empty")
 }
 
 pub fn Appraiser.best_worth(edit self, herd: [Look]) -> F64 {

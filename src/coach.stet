@@ -1,6 +1,5 @@
 // Advises the player on a move. Like a rival, the coach is given a View and never the Game, so it
 // has nothing to peek at.
-import ./forecast { Forecast }
 import ./game { View }
 import ./hints { keep_hint }
 import ./moves { Move, allowed_moves }
@@ -9,15 +8,14 @@ import ./replies { letter }
 import ./rivals { Rival }
 import ./styles { Style }
 
-// Otto's move in the player's seat, among those that keep any horse that's been chosen. Unlike
-// Otto, the coach counts the dapples that a horse is sure to gain before it comes back, and
-// hopes for no horse that's out of reach.
+// Otto's move in the player's seat, among those that keep any horse that's been chosen. He's given
+// the coach's outlook in place of his own.
 pub fn advised_move(view: View, style: Style, kept: Size?) -> Move uses nothing {
   claim result.is_allowed(view.herd)
   claim if kept is some(keep) { result.keep == keep }
 
   moves = allowed_moves(view.herd).filter(move => kept is none or kept == move.keep)
-  Rival.otto.best_of(moves, view, Forecast(view, coaching_against: style))
+  Rival.otto.best_of(moves, view, :coach(style))
 }
 
 // The coach's move, with the hints that the questions show for it.

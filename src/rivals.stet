@@ -5,6 +5,7 @@ import ./game { View }
 import ./gentle { gentle_move }
 import ./horses { looks_of }
 import ./moves { Move, allowed_moves }
+import ./outlook { Outlook }
 import ./returning { PassedHerd }
 import ./styles { Style }
 
@@ -34,29 +35,30 @@ pub fn Rival.choose(self, view: View) -> Move uses nothing {
 
   claim result.is_allowed(view.herd)
 
-  @best_of(allowed_moves(view.herd), view, Forecast(view))
+  @best_of(allowed_moves(view.herd), view, :rival)
 }
 
-// The one of these moves that the rival likes most, if it goes by this forecast.
-pub fn Rival.best_of(self, moves: [Move], view: View, take forecast: Forecast) -> Move {
+// The one of these moves that the rival likes most, with this outlook.
+pub fn Rival.best_of(self, moves: [Move], view: View, outlook: Outlook) -> Move {
   claim moves.has(result)
 
   stable = looks_of(view.stables[0])
-  expected = forecast.expected_back(view)
+  var forecast = Forecast(view)
+  expected = forecast.expected_back(view, outlook)
 
   // What's worth hoping for depends on which horse is kept.
   var now = List.filled_by(view.herd.size, keep => {
-    Appraiser(stable, expected, forecast.reach(view, keep))
+    Appraiser(stable, expected, outlook.reach(view, keep))
   })
 
   var after_keeping = List.filled_by(view.herd.size, keep => {
-    Appraiser(looks_of(view.stables[0] + [view.herd[keep]]), reach: forecast.reach(view, keep))
+    Appraiser(looks_of(view.stables[0] + [view.herd[keep]]), reach: outlook.reach(view, keep))
   })
 
   merits = moves.map(move => {
     handed_on = PassedHerd { horses: move.hand_on(view.herd) }
     now[move.keep].worth(view.herd[move.keep].look)
-      + @patience * after_keeping[move.keep].best_worth(forecast.survivors(handed_on))
+      + @patience * after_keeping[move.keep].best_worth(forecast.survivors(handed_on, outlook))
       - @spite * forecast.neighbor_gain(looks_of(handed_on.horses))
   })
 
