@@ -88,7 +88,11 @@ pub fn Game.new(deck: [Horse]) -> Game {
   game
 }
 
-pub fn Game.is_round_over(self) -> Bool { @painters.all(painter => painter.herd.is_empty()) }
+pub fn Game.is_round_over(self) -> Bool {
+  claim result == every painter in @painters { painter.herd.is_empty() }
+
+  @painters[0].herd.is_empty()  // The herds are all the same size.
+}
 
 pub fn Game.is_over(self) -> Bool {
   claim result == every painter in @painters { painter.stable.size == 20 }

@@ -1,17 +1,19 @@
 // One sitting at the table. It takes the player's lines, and returns the text to print.
+part session_lemmas
+
 import ./coach { advice }
-import ./game { Game, Painter, Seat, herd_size, seats, was_painted, was_played }
-import ./gentle { gentle_move }
-import ./horses { Horse, looks_of }
+import ./game { Game, herd_size, seats }
+import ./horses { Horse }
 import ./moves { Move }
+import ./news { final_scores }
 import ./plans { plans_table }
 import ./questions { ask_dapple, ask_keep, ask_to_confirm, turn_heading }
 import ./recollection { herds_on_the_way }
 import ./replies { Choice }
-import ./scoring { points_added, score }
-import ./seating { neighbor_name, painter_name, player, rival_at }
-import ./standings { dapples_table, team_sheets, verdict }
+import ./seating { neighbor_name, player, rival_at }
+import ./standings { team_sheets }
 import ./styles { Style }
+import ./turns { kept_the_best, play_out, was_played_out }
 
 const rules_file: [u8] = embed "rules.txt"
 
@@ -44,28 +46,6 @@ pub type Session {
   claim every method {
     @game.printed == (old @game).printed and @style == old @style
   }
-
-// The game that these moves lead to. It's none if one of them isn't allowed on its turn.
-spec fn replayed(deck: [Horse], style: Style, moves: [Move]) -> Game? {
-  if deck.size != 80 { return none }
-  last = moves.last() else return Game.new(deck)
-  after_move(try replayed(deck, style, moves[..moves.size - 1]), style, last)
-}
-
-// Only claims call this, since they can't call a function that edits its argument.
-fn after_move(take game: Game, style: Style, move: Move) -> Game? {
-  if not move.is_allowed(game.painters[player].herd) { return none }
-  _ = play_out(edit game, style, move)
-  game
-}
-
-proof fn refusal_stands(deck: [Horse], style: Style, moves: [Move], count: Int) {
-  require 0 <= count <= moves.size, replayed(deck, style, moves[..count]) is none
-
-  claim replayed(deck, style, moves) is none
-
-  if count < moves.size { refusal_stands(deck, style, moves[..moves.size - 1], count) }
-}
 
 pub fn Session.new(deck: [Horse], style: Style = :usual) -> Session {
   claim result.game.printed == deck, result.game.painters.all(painter => painter.painted.is_empty())
@@ -113,38 +93,6 @@ fn Session.question(self) -> Text {
     :keeping(keep) => ask_dapple(@game, @style, keep)
     :waiting(move) => ask_to_confirm(@game, move)
   }
-}
-
-// The painter made this move, and no other choice. A herd of two leaves the neighbor one horse,
-// which it keeps without being asked.
-pub spec fn was_played_out(move: Move, seat: Seat, before: Game, after: Game) -> Bool {
-  painter = before.painters[seat]
-  if painter.herd.size > 2 { return was_played(move, seat, before, after) }
-  stable = after.painters[seat].stable
-  neighbors_stable = after.painters[before.seat_after(seat, 1)].stable
-  move.is_allowed(painter.herd)
-    and stable.last() is some(last)
-    and stable == painter.stable + [painter.herd[move.keep]] + [last]
-    and neighbors_stable.last() is some(handed_on)
-    and move.leaves(painter.herd, [handed_on])
-    and was_painted(move, painter, after.painters[seat])
-}
-
-// No horse that the painter held would have added more to its score than the one that it kept next.
-spec fn kept_the_best(before: Painter, after: Painter) -> Bool {
-  opaque
-
-  kept = after.stable.get(before.stable.size) else return false
-  every other in before.herd {
-    score(before.stable + [other]) <= score(before.stable + [kept])
-  }
-}
-
-proof fn gentle_rival_keeps_the_best(seat: Seat, before: Game, after: Game) {
-  require not before.painters[seat].herd.is_empty()
-  require was_played_out(gentle_move(before.view(seat)), seat, before, after)
-
-  claim kept_the_best(before.painters[seat], after.painters[seat])
 }
 
 pub fn Session.answer(edit self, line: [u8]) -> Text {
@@ -236,87 +184,6 @@ fn Session.play(edit self, move: Move) -> Text {
   @chosen = :nothing
   @played.push(move)
   news = play_out(edit @game, @style, move)
-  if @game.is_over() {
-    return "{news}\n=== Final scores ===\n\n{team_sheets(@game)}\n\n"
-      + "{dapples_table(@game)}\n\n{verdict(@game)}"
-  }
-
+  if @game.is_over() { return news + final_scores(@game) }
   "{news}{turn_heading(@game)}\n{@question()}"
-}
-
-// Plays the move, and goes on until the player has another choice to make.
-fn play_out(edit game: Game, style: Style, move: Move) -> Text {
-  require game.painters[player].herd.size >= 2
-
-  claim game.is_over() or game.painters[player].herd.size >= 2
-  claim was_played_out(move, player, old game, game)
-  claim every seat in 0..seats {
-    if rival_at(seat) is some(rival) {
-      was_played_out(rival.move_in(style, (old game).view(seat)), seat, old game, game)
-    }
-  }
-
-  claim every seat in 0..seats {
-    if style is :gentle and seat != player {
-      kept_the_best((old game).painters[seat], game.painters[seat])
-    }
-  } by {
-    gentle_rival_keeps_the_best(seat, old game, game)
-  }
-
-  news = "\n{play_turn(edit game, style, move)}\n"
-  if game.painters[player].herd.size > 1 { news } else { news + end_round(edit game, style) }
-}
-
-// Everyone keeps its last horse, and then any next round is dealt.
-fn end_round(edit game: Game, style: Style) -> Text {
-  require game.painters[player].herd.size == 1
-
-  claim game.is_over() or game.painters[player].herd.size == herd_size
-  claim every seat, painter in (old game).painters {
-    game.painters[seat].stable == painter.stable + [painter.herd[0]]
-      and game.painters[seat].painted == painter.painted
-  }
-
-  last_turn = play_turn(edit game, style, Move { keep: 0, dapple: none })
-  var text = "\nEach herd is down to its last horse.\n{last_turn}\n"
-  if game.is_over() { return text }
-
-  text += "\n=== After round {game.round} ===\n\n{team_sheets(game)}\n"
-  text += "\nFresh herds are dealt, and they go around the other way.\n"
-  game.deal()
-  text
-}
-
-// The rivals choose before anything changes, so none of them sees the player's move first.
-fn play_turn(edit game: Game, style: Style, move: Move) -> Text {
-  claim was_played(move, player, old game, game)
-  claim every seat in 0..seats {
-    if rival_at(seat) is some(rival) {
-      was_played(rival.move_in(style, (old game).view(seat)), seat, old game, game)
-    }
-  }
-
-  var moves = [move; seats]
-  for seat in 0..seats {
-    if rival_at(seat) is some(rival) { moves[seat] = rival.move_in(style, game.view(seat)) }
-  }
-
-  news = List.filled_by(seats, seat => describe(game, seat, moves[seat]))
-  game.play(moves)  // allow(slow-guard): the check covers just four moves.
-  news.join("\n")
-}
-
-// Everyone sees which horse was kept, but only its painter knows where a dapple went.
-fn describe(game: Game, seat: Seat, move: Move) -> Text {
-  painter = game.painters[seat]
-  kept = painter.herd[move.keep]
-  points = points_added(looks_of(painter.stable), kept.look)
-  what = "{kept.name} ({kept.look.label()}){if points > 0 { " for +{points}" } else { "" }}"
-  remark = if game.painters[player].painted.has(kept.name) { " It wears your dapple." } else { "" }
-  if seat != player { return "{painter_name(seat)} keeps {what}.{remark}" }
-  at = move.dapple else return "You keep {what}.{remark}"
-  painted = painter.herd[at]
-  painting = "You dapple {painted.name} (now {painted.look.dappled().label()})."
-  "You keep {what}.{remark}\n{painting}"
 }
