@@ -17,27 +17,35 @@ data Options {
 
 Options is cli.Cli { seed as "--seed N", moves as "--moves LETTERS" }
 
+type Input =
+  | line(List<u8>)
+  | blanks_without_enter(List<u8>)  // Such as a space and then Ctrl-D.
+  | ended
+  | interrupted
+
+fn read_input(edit reader: io.Reader) -> Input {
+  start = reader.position()
+  typed = reader.read_line() catch io.Error { reason: :canceled, .. } { none }
+
+  // Ctrl-C cancels this task. Lines that are ready to read would otherwise keep it going.
+  if not tasks.yield_now() { return :interrupted }
+
+  line = typed else return :ended
+  is_cut_short = reader.position() == start + line.size
+  if is_cut_short and line.trim().is_empty() { :blanks_without_enter(line) } else { :line(line) }
+}
+
 fn play(seed: Int, take session: Session) {
-  var input = io.stdin()
+  var reader = io.stdin()
   remark = if session.style is :gentle { ", gentle rivals" } else { "" }
   Console.print("DAPPLE AND PASS (seed {seed}{remark})\n\n{session.opening()}")
   while not session.is_finished() {
-    start = input.position()
-    typed = input.read_line() catch io.Error { reason: :canceled, .. } { none }
-
-    // Ctrl-C cancels this task. Lines that are ready to read would otherwise keep it going.
-    is_interrupted = not tasks.yield_now()
-    if is_interrupted {
-      Console.print("\n{session.answer("quit")}")
-      break
+    match read_input(edit reader) {
+      :blanks_without_enter(_) if session.chosen is :waiting(_) => {}  // Only Enter plays the move.
+      :line(line) | :blanks_without_enter(line) => Console.print(session.answer(line))
+      :ended => Console.print(session.quit())
+      :interrupted => Console.print("\n{session.quit()}")
     }
-
-    line = typed else copy "quit".bytes
-
-    // A space and then Ctrl-D is read as a blank line too, but it isn't Enter.
-    is_cut_short = input.position() == start + line.size
-    if is_cut_short and line.trim().is_empty() and session.chosen is :waiting(_) { continue }
-    Console.print(session.answer(line))
   }
 
   if not session.game.is_over() and not session.played.is_empty() {

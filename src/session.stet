@@ -172,12 +172,18 @@ pub fn Session.answer(edit self, line: [u8]) -> Text {
     :command(:rules) => "\n{rules()}\n\n{@question()}"
     :command(:teams) => "\n{team_sheets(@game)}\n\n{@question()}"
     :command(:memory) => "\n{herds_on_the_way(@game)}\n\n{@question()}"
-    :command(:quit) => {
-      @has_quit = true
-      farewell
-    }
+    :command(:quit) => @quit()
     :mistake(mistake) => mistake.advice
   }
+}
+
+pub fn Session.quit(edit self) -> Text {
+  // Leaving loses no move that's been played, and plays none that's waiting.
+  claim @game == old @game, @played == old @played, @chosen == old @chosen
+  claim @has_quit
+
+  @has_quit = true
+  farewell
 }
 
 fn Session.play(edit self, move: Move) -> Text {
