@@ -15,22 +15,20 @@ pub fn advised_move(view: View, style: Style, kept: Size?) -> Move uses nothing 
   claim if kept is some(keep) { result.keep == keep }
 
   moves = allowed_moves(view.herd).filter(move => kept is none or kept == move.keep)
-  Rival.otto.best_of(moves, view, :coach(style))
+  Rival.otto.best_move(moves, view, :coach(style))
 }
 
 // The coach's move, with the hints that the questions show for it.
 pub fn advice(view: View, style: Style, neighbor: Str, kept: Size?) -> Text uses nothing {
-  Move { keep, dapple: some(dapple) } = advised_move(view, style, kept) else {
-    panic("the last horse is never asked about")
-  }
-
+  move = advised_move(view, style, kept)
+  (keep, dapple) = (move.keep, move.target())
   horse = view.herd[keep]
   painted = view.herd[dapple]
   points = keep_hint(view, keep).for_player
   subject = if kept is none { "The coach" } else { "With {horse.name} kept, the coach" }
   var lines: List<Text> = [
     "{subject} would play {letter(keep)} {letter(dapple)}.",
-    "  Keep {horse.name} ({horse.look.label()}){if points > 0 { " for +{points}" } else { "" }}.",
+    "  Keep {horse.label_with_gain(points)}.",
     "  Dapple {painted.name} (to {painted.look.dappled().label()}).",
   ]
 

@@ -26,6 +26,13 @@ pub fn Look.label(self) -> Text { "{@coat.name} {@dapples}" }
 // No two horses share a name, so a painter can recognize one however it has been dappled since.
 pub data Horse { name: Text, look: Look }
 
+pub fn Horse.label(self) -> Text { "{@name} ({@look.label()})" }
+
+// Such as "Flint (bay 2) for +4". It leaves out "for +0".
+pub fn Horse.label_with_gain(self, points: Int) -> Text {
+  if points > 0 { "{@label()} for +{points}" } else { @label() }
+}
+
 pub fn looks_of(horses: [Horse]) -> List<Look> { horses.map(horse => horse.look) }
 
 pub spec fn copies_of(name: Text, coat: Coat, horses: [Horse]) -> Int {

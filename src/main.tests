@@ -52,10 +52,10 @@ test "a blank line plays the waiting move, however lines end" with scenarios {
 
 test "hitting q for a doesn't end the game" with scenarios {
   with_tool(() => {
-    advice = "To leave the game, type quit in full.\n"
+    message = "To leave the game, type quit in full.\n"
     slipped = run_command("--seed 1", input: "q\na\nq\nb\nq\n\n").stdout
-    expect slipped.count(advice) == 3
-    expect slipped.replace(advice, "") == run_command("--seed 1", input: "a\nb\n\n").stdout
+    expect slipped.count(message) == 3
+    expect slipped.replace(message, "") == run_command("--seed 1", input: "a\nb\n\n").stdout
   })
 }
 

@@ -10,6 +10,10 @@ pub fn Move.is_allowed(self, herd: [Horse]) -> Bool {
   if @dapple is some(at) { at < herd.size and at != @keep } else { herd.size == 1 }
 }
 
+// The position of the horse that gets the dapple. The player's move always has one, since only the
+// last horse of a herd is kept without painting.
+pub fn Move.target(self) -> Size { @dapple else panic("the last horse is never asked about") }
+
 // Both of its horses can be named by a letter.
 pub spec fn Move.has_two_letters(self) -> Bool { @keep < 26 and @dapple is some(at) and at < 26 }
 

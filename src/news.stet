@@ -16,8 +16,7 @@ pub fn turn_news(game: Game, moves: [Move; seats]) -> Text {
 fn describe(game: Game, seat: Seat, move: Move) -> Text {
   painter = game.painters[seat]
   kept = painter.herd[move.keep]
-  points = points_added(looks_of(painter.stable), kept.look)
-  what = "{kept.name} ({kept.look.label()}){if points > 0 { " for +{points}" } else { "" }}"
+  what = kept.label_with_gain(points_added(looks_of(painter.stable), kept.look))
   remark = if game.painters[player].painted.has(kept.name) { " It wears your dapple." } else { "" }
   if seat != player { return "{painter_name(seat)} keeps {what}.{remark}" }
   at = move.dapple else return "You keep {what}.{remark}"

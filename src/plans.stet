@@ -31,10 +31,10 @@ fn Plan.label(self) -> Text {
 
 // The best plans that keeping the horse at this position would set up.
 fn best_plans(view: View, style: Style, keep: Size) -> List<Plan> {
-  best_of(all_plans(view, style, keep))
+  top_plans(all_plans(view, style, keep))
 }
 
-fn best_of(plans: [Plan]) -> List<Plan> {
+fn top_plans(plans: [Plan]) -> List<Plan> {
   claim result.size == min(plans.size, 3), every plan in result { plans.has(plan) }
 
   // No plan is passed over for one with fewer points.

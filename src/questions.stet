@@ -100,11 +100,11 @@ pub fn dapple_hints(view: View, style: Style, keep: Size, at: Size) -> List<Text
   sparing = sparing_move(view.herd, keep, at)
   dappling = Move { keep, dapple: at }
   var effects: List<Text> = [
-    effect_of_dapple(points_if_passed(view, sparing, at), points_if_passed(view, dappling, at)),
+    change_in_points(points_if_passed(view, sparing, at), points_if_passed(view, dappling, at)),
   ]
   if comes_back(view.herd) {
     if_spared = points_if_back(view, style, sparing, at)
-    effects.push(effect_of_dapple(if_spared, points_if_back(view, style, dappling, at)))
+    effects.push(change_in_points(if_spared, points_if_back(view, style, dappling, at)))
   }
 
   effects
@@ -124,13 +124,13 @@ fn sparing_move(herd: [Horse], keep: Size, spared: Size) -> Move {
 pub fn ask_to_confirm(game: Game, move: Move) -> Text {
   herd = game.painters[player].herd
   kept = herd[move.keep]
-  painted = herd[move.dapple else panic("the last horse is never asked about")]
-  "You're keeping {kept.name} ({kept.look.label()}), "
+  painted = herd[move.target()]
+  "You're keeping {kept.label()}, "
     + "and dappling {painted.name} (to {painted.look.dappled().label()}).\n"
-    + Mistake.not_confirmed.advice
+    + Mistake.not_confirmed.message
 }
 
-fn effect_of_dapple(before: Int, after: Int) -> Text {
+fn change_in_points(before: Int, after: Int) -> Text {
   if after > before { return "improves to +{after}" }
   if after < before { return "spoils +{before} to +{after}" }
   if after == 0 { "-" } else { "+{after} either way" }

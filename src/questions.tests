@@ -3,7 +3,7 @@ import ./helpers { look, looks }
 import ./scoring { points_added }
 
 fn effect(stable: Str, horse: Str) -> Text {
-  effect_of_dapple(
+  change_in_points(
     points_added(looks(stable), look(horse)),
     points_added(looks(stable), look(horse).dappled()),
   )

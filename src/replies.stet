@@ -4,7 +4,7 @@ import ./moves { Move }
 
 pub type Command = advice | plans | rules | teams | memory | back | quit
 
-pub table Mistake | advice: Str {
+pub table Mistake | message: Str {
   not_understood  | "Type a letter, or one of: advice, plans, rules, teams, memory, back, quit."
   no_such_horse   | "No horse in this herd has that letter."
   same_horse      | "The dapple has to go on a horse that you pass, and not on the one you keep."

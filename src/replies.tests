@@ -83,7 +83,7 @@ test "no one or two keys end the game or play a move, but for blanks while one i
         :command(command) => expect command != :quit
         :play(move) => expect line == "  " and chosen == :waiting(move)
         :choose(:waiting(move)) => {
-          at = if chosen is :nothing { move.keep } else { move.dapple else panic("no dapple") }
+          at = if chosen is :nothing { move.keep } else { move.target() }
           expect line.replace(",", "").trim().lower_ascii() == "{letter(at)}"
           expect chosen is :keeping(_) or (chosen is :nothing and herd.size == 2)
         }

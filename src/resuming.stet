@@ -32,7 +32,7 @@ fn letters_of(moves: [Move]) -> Text {
   var letters = ""
   for move in moves {
     letters.push_char(letter(move.keep))
-    letters.push_char(letter(move.dapple else panic("the last horse is never asked about")))
+    letters.push_char(letter(move.target()))
   }
 
   letters

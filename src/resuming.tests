@@ -11,7 +11,7 @@ test "a game that's taken up after any move is the one that was left" {
   var session = Session(cards, style), rng = random.new(seed)
   for _ in 0..17 {
     move = rng.choice(allowed_moves(session.game.painters[player].herd)) else panic("no herd")
-    Move { keep, dapple: some(dapple) } = move else panic("the last horse is never asked about")
+    (keep, dapple) = (move.keep, move.target())
     for line in ["b", "a", "back", "{letter(keep)} {letter(dapple)}"] { _ = session.answer(line) }
     expect Session.resumed(cards, style, moves_of(letters_of(session.played))) == session
   }

@@ -35,11 +35,11 @@ pub fn Rival.choose(self, view: View) -> Move uses nothing {
 
   claim result.is_allowed(view.herd)
 
-  @best_of(allowed_moves(view.herd), view, :rival)
+  @best_move(allowed_moves(view.herd), view, :rival)
 }
 
 // The one of these moves that the rival likes most, with this outlook.
-pub fn Rival.best_of(self, moves: [Move], view: View, outlook: Outlook) -> Move {
+pub fn Rival.best_move(self, moves: [Move], view: View, outlook: Outlook) -> Move {
   claim moves.has(result)
 
   stable = looks_of(view.stables[0])

@@ -136,8 +136,8 @@ fn memory_screen(referee: Referee) -> Text {
 
 fn advice_screen(referee: Referee, kept: Size?) -> Text {
   herd = referee.herds[0]
-  Move { keep, dapple: some(dapple) } =
-    advised_move(referee.view(0), referee.style, kept) else panic("no dapple")
+  move = advised_move(referee.view(0), referee.style, kept)
+  (keep, dapple) = (move.keep, move.target())
   var text = if kept is some(at) { "With {herd[at].name} kept, the coach" } else { "The coach" }
   text += " would play {letter(keep)} {letter(dapple)}."
   points = added(referee.stables[0], herd[keep])
@@ -335,7 +335,7 @@ test "all game long, every screen is true" {
   rules = squeezed(rules_file.utf8_lossy())
   expect squeezed(session.opening()) == "{rules}\n{heading(referee)}\n{keep_screen(referee)}"
   while rng.choice(allowed_moves(referee.herds[0])) is some(move) {
-    Move { keep, dapple: some(dapple) } = move else panic("the last horse is never asked about")
+    (keep, dapple) = (move.keep, move.target())
     expect_commands(edit session, referee, rules, none, keep_screen(referee))
     if referee.herds[0].size > 2 {
       expect squeezed(session.answer(letter(keep))) == dapple_screen(referee, keep)
@@ -377,7 +377,7 @@ test "against gentle rivals, the top row's hint is for the horse that does come 
   // By the horse's name: its row, the stable that the row is for, and whether it was then dappled.
   var hinted = Map<Text, (Text, List<Horse>, Bool)>()
   while rng.choice(allowed_moves(session.game.painters[0].herd)) is some(move) {
-    Move { keep, dapple: some(dapple) } = move else panic("the last horse is never asked about")
+    (keep, dapple) = (move.keep, move.target())
     herd = session.game.painters[0].herd
     if herd.size > 4 {
       top = if keep == 0 { 1 } else { 0 }

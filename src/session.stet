@@ -173,7 +173,7 @@ pub fn Session.answer(edit self, line: [u8]) -> Text {
     :command(:teams) => "\n{team_sheets(@game)}\n\n{@question()}"
     :command(:memory) => "\n{herds_on_the_way(@game)}\n\n{@question()}"
     :command(:quit) => @quit()
-    :mistake(mistake) => mistake.advice
+    :mistake(mistake) => mistake.message
   }
 }
 

@@ -5,8 +5,7 @@ import ./moves { allowed_moves }
 import ./referee { Referee }
 
 fn typed(move: Move) -> Text {
-  dapple = move.dapple else panic("the last horse is never asked about")
-  "{replies.letter(move.keep)} {replies.letter(dapple)}"
+  "{replies.letter(move.keep)} {replies.letter(move.target())}"
 }
 
 test "a move in three steps is the same as in one, whatever slips come between" {

@@ -86,7 +86,7 @@ fn without_dapples(stable: [Horse], painted: [Text]) -> List<Horse> {
 }
 
 // What the dapples that one painter added did to the score of a stable, which may be its own.
-fn effect_of_dapples(game: Game, painter: Seat, owner: Seat) -> Int {
+fn points_from_dapples(game: Game, painter: Seat, owner: Seat) -> Int {
   spec horses = game.painters[owner].stable
   claim any bare: [Horse] {
     result == score(horses) - score(bare)
@@ -106,7 +106,7 @@ fn effect_of_dapples(game: Game, painter: Seat, owner: Seat) -> Int {
 pub fn dapples_table(game: Game) -> Text {
   var rows: List<List<Text>> = [["painted by"] + List.filled_by(seats, seat => painter_name(seat))]
   for painter in 0..seats {
-    cells = List.filled_by(seats, owner => signed(effect_of_dapples(game, painter, owner)))
+    cells = List.filled_by(seats, owner => signed(points_from_dapples(game, painter, owner)))
     rows.push([painter_name(painter)] + cells)
   }
 

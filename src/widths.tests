@@ -80,7 +80,7 @@ fn expect_whole_game_to_fit(seed: u32, style: Style) {
   expect lines_too_wide(session.opening()) == []
   while rng.choice(allowed_moves(session.game.painters[player].herd)) is some(move) {
     keep = "{letter(move.keep)}"
-    dapple = "{letter(move.dapple else panic("the last horse is never asked about"))}"
+    dapple = "{letter(move.target())}"
     for command in ["teams", "memory", "advice", "plans"] {
       expect lines_too_wide(session.answer(command)) == []
     }
