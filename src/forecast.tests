@@ -1,15 +1,9 @@
-import ./helpers { looks, named }
+import ./helpers { looks, named, view_of }
 import ./horses { Horse }
 
 // The next painter collects bay 0, the one after it gray 0, and the last one black 0.
 fn collectors() -> View {
-  stables = [
-    named(""),
-    named("bay 0, bay 0", "Next"),
-    named("gray 0, gray 0", "Across"),
-    named("black 0, black 0", "Last"),
-  ]
-  View { herd: [], passed: [], stables }
+  view_of("", next: "bay 0, bay 0", across: "gray 0, gray 0", last: "black 0, black 0")
 }
 
 fn passed(herd: Str) -> PassedHerd { PassedHerd { horses: named(herd) } }

@@ -1,12 +1,8 @@
-import ./helpers { named }
+import ./helpers { view_of }
 
 // In each case, the neighbor wants a gray 1 and a bay 2 is on its way back.
 fn move_for(own: Str, herd: Str) -> Move {
-  gentle_move(View {
-    herd: named(herd),
-    passed: [named("gold 3, gold 3, pearl 1, bay 2", "Passed")],
-    stables: [named(own, "Own"), named("gray 1, gray 1", "Next"), [], []],
-  })
+  gentle_move(view_of(herd, own, next: "gray 1, gray 1", passed: "gold 3, gold 3, pearl 1, bay 2"))
 }
 
 test "it keeps the horse that adds the most, and dapples the first of the others" {

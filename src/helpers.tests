@@ -1,4 +1,5 @@
 // Shorthand and models that the tests share.
+import ./game { View }
 import ./horses { Coat, Horse, Look }
 import ./scoring { best_grouping }
 
@@ -20,6 +21,25 @@ pub fn looks(text: Str) -> List<Look> {
 pub fn named(text: Str, prefix: Str = "Horse") -> List<Horse> {
   all = looks(text)
   List.filled_by(all.size, at => Horse { name: "{prefix}{at}", look: all[at] })
+}
+
+// Writes a look this many times, as in "bay 2, bay 2".
+pub fn several(count: Size, text: Str) -> Text { List.filled(count, copy text).join(", ") }
+
+// A view with these looks in its herd, in each stable, and in any herd that it passed last turn.
+pub fn view_of(
+  herd: Str,
+  own: Str = "",
+  next: Str = "",
+  across: Str = "",
+  last: Str = "",
+  passed: Str = "",
+) -> View {
+  View {
+    herd: named(herd),
+    passed: if passed.is_empty() { [] } else { [named(passed, "Passed")] },
+    stables: [named(own, "Own"), named(next, "Next"), named(across, "Across"), named(last, "Last")],
+  }
 }
 
 pub fn best_points(stable: [Horse]) -> Int { best_grouping(stable.map(horse => horse.look)).points }

@@ -1,9 +1,5 @@
-import ./helpers { lines_too_wide, looks, named }
+import ./helpers { lines_too_wide, looks, named, view_of }
 import ./horses { Horse }
-
-fn view_of(herd: Str, own: Str = "") -> View {
-  View { herd: named(herd), passed: [], stables: [named(own, "Own"), [], [], []] }
-}
 
 // The plans for the first horse of the herd.
 fn plans_of(view: View) -> Text {

@@ -1,15 +1,9 @@
 import random
 import ./deck
 import ./game { Game }
-import ./helpers { look, looks, named }
+import ./helpers { looks, several, view_of }
 import ./horses { Horse }
 import ./moves { Move, allowed_moves }
-
-// The player has this many horses, and passed this herd on its last turn.
-fn view_after(kept: Size, passed: Str) -> View {
-  stable = List.filled(kept, Horse { name: "Own", look: look("gray 0") })
-  View { herd: named("black 0"), passed: [named(passed, "Passed")], stables: [stable, [], [], []] }
-}
 
 test "from turn 4 of round 2, a horse is in reach only if one that comes back could become it" {
   (kept, style, expected) = each(
@@ -18,7 +12,8 @@ test "from turn 4 of round 2, a horse is in reach only if one that comes back co
     (13, Style.usual, "bay 1, bay 3, bay 4, pearl 2, pearl 9"),
     (13, Style.gentle, "bay 4, pearl 2, pearl 9"),
   )
-  reach = Reach(view_after(kept, "bay 1, gray 0, gray 0, gray 0, pearl 2"), style, 0)
+  passed = "bay 1, gray 0, gray 0, gray 0, pearl 2"
+  reach = Reach(view_of("black 0", own: several(kept, "gray 0"), passed: passed), style, 0)
   asked = looks("bay 0, bay 1, bay 3, bay 4, black 0, pearl 1, pearl 2, pearl 9, gold 0")
   expect asked.filter(it => reach.has(it)) == looks(expected)
 }

@@ -1,5 +1,5 @@
 import ./game { herd_size }
-import ./helpers { looks, named }
+import ./helpers { looks, named, several, view_of }
 
 test "a remembered horse gains a dapple only if it comes back alone" {
   (others, expected) = each(
@@ -9,15 +9,14 @@ test "a remembered horse gains a dapple only if it comes back alone" {
   )
   herd = named("{others}, bay 2", "Passed")
   turns_since = each(0..3)
-  passed = [herd] + List.filled(turns_since, List<Horse>())
-  var view = View { herd: named("black 0"), passed, stables: [[], [], [], []] }
+  var view = View { ..view_of("black 0"), passed: [herd] + List.filled(turns_since, List<Horse>()) }
   for at in 0..turns_since { view.stables[at + 1].push(herd[at]) }
   expect could_come_back(view, :usual, 0).filter(it => it.coat == :bay) == looks(expected)
 }
 
 test "whatever gentle rivals keep, the first horse that's listed comes back just as counted" {
-  left = named(List.filled(each(4..herd_size), "bay 1").join(", "))
-  var herd = copy left, view = View { herd: [], passed: [left], stables: [[], [], [], []] }
+  left = named(several(each(4..herd_size), "bay 1"))
+  var herd = copy left, view = View { ..view_of(""), passed: [left] }
   var counted = List<Horse>()
   for seat in 1..seats {
     listed = returning_herd(view, seat) else panic("the herd comes back")

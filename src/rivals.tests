@@ -1,12 +1,4 @@
-import ./helpers { named }
-
-fn view_of(herd: Str, own: Str = "", neighbor: Str = "") -> View {
-  View {
-    herd: named(herd),
-    passed: [],
-    stables: [named(own, "Own"), named(neighbor, "Next"), [], []],
-  }
-}
+import ./helpers { named, view_of }
 
 test "a rival completes its own team, and spoils the horse that its neighbor needs" {
   view = view_of("black 0, gray 1, bay 2, chestnut 3", "bay 2, bay 2", "gray 1, gray 1")
