@@ -1,20 +1,16 @@
-import random
 import ./deck
-import ./moves { allowed_moves }
-import ./seating { player }
+import ./drawn_games { both_keys, play_drawn_game }
 
 test "a game that's taken up after any move is the one that was left" {
   set_time_limit(120s)
   seed = each(1..=3)
   style = each(Style.all)
   cards = deck.shuffled(seed)
-  var session = Session(cards, style), rng = random.new(seed)
-  for _ in 0..17 {
-    move = rng.choice(allowed_moves(session.game.painters[player].herd)) else panic("no herd")
-    (keep, dapple) = (move.keep, move.target())
-    for line in ["b", "a", "back", "{letter(keep)} {letter(dapple)}"] { _ = session.answer(line) }
+  _ = play_drawn_game(seed, style, (edit session, move) => {
+    for line in ["b", "a", "back", both_keys(move)] { _ = session.answer(line) }
+    if session.game.is_over() { return }
     expect Session.resumed(cards, style, moves_of(letters_of(session.played))) == session
-  }
+  })
 }
 
 test "the options stay on one line, which only loses its indent if it wouldn't fit" {

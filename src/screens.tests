@@ -1,18 +1,15 @@
 // Plays whole games, and compares what's printed with what the referee knows.
-import random
 import ./coach { advised_move }
 import ./deck
+import ./drawn_games { both_keys, key, play_drawn_game }
 import ./helpers { best_points, looks, model_grid, model_team_points }
 import ./horses { Coat, Horse, Look }
-import ./moves { Move, allowed_moves }
 import ./referee { Referee }
 import ./session { Session }
 import ./standings { team_sheets, verdict }
 import ./styles { Style }
 
 const painters: List<Text> = ["You", "Mabel", "Otto", "Wren"]
-
-fn letter(at: Int) -> Text { "abcdefghij"[at..at + 1] }
 
 fn label(look: Look) -> Text { "{look.coat.name} {look.dapples}" }
 
@@ -44,7 +41,7 @@ fn keep_screen(referee: Referee) -> Text {
   herd = referee.herds[0]
   var text = "horse for you for {painters[neighbor]}"
   for at, horse in herd {
-    text += "\n{letter(at)} {horse.name} {label(horse.look)} {"*".repeat(horse.look.dapples)}"
+    text += "\n{key(at)} {horse.name} {label(horse.look)} {"*".repeat(horse.look.dapples)}"
     handed_on = if herd.size == 2 { dappled(horse) } else { horse }
     for points in [added(referee.stables[0], horse), added(referee.stables[neighbor], handed_on)] {
       text += if points == 0 { " -" } else { " +{points}" }
@@ -93,7 +90,7 @@ fn dapple_screen(referee: Referee, keep: Int) -> Text {
   var text = "horse for {painters[neighbor]}{if herd.size > 4 { " if it comes back" } else { "" }}"
   for at, horse in herd {
     if at == keep { continue }
-    text += "\n{letter(at)} {horse.name} {label(horse.look)} > {horse.look.dapples + 1}"
+    text += "\n{key(at)} {horse.name} {label(horse.look)} > {horse.look.dapples + 1}"
     text += " {effect(referee.stables[neighbor], horse)}"
     if herd.size > 4 {
       text += " {effect(referee.stables[0] + [herd[keep]], coming_back(referee, keep, at))}"
@@ -139,7 +136,7 @@ fn advice_screen(referee: Referee, kept: Size?) -> Text {
   move = advised_move(referee.view(0), referee.style, kept)
   (keep, dapple) = (move.keep, move.target())
   var text = if kept is some(at) { "With {herd[at].name} kept, the coach" } else { "The coach" }
-  text += " would play {letter(keep)} {letter(dapple)}."
+  text += " would play {key(keep)} {key(dapple)}."
   points = added(referee.stables[0], herd[keep])
   text += "\nKeep {herd[keep].name} ({label(herd[keep].look)}) for +{points}."
   text += "\nDapple {herd[dapple].name} (to {label(dappled(herd[dapple]).look)})."
@@ -210,7 +207,7 @@ fn plans_cell(referee: Referee, keep: Int) -> Text {
 fn plans_screen(referee: Referee) -> Text {
   var text = "horse would set up"
   for at, horse in referee.herds[0] {
-    text += "\n{letter(at)} {horse.name} {label(horse.look)} {plans_cell(referee, at)}"
+    text += "\n{key(at)} {horse.name} {label(horse.look)} {plans_cell(referee, at)}"
   }
 
   text
@@ -330,30 +327,30 @@ test "all game long, every screen is true" {
   seed = each(1..=3)
   style = each(Style.all)
   cards = deck.shuffled(seed)
-  var session = Session(cards, style), referee = Referee(cards, style), rng = random.new(seed)
-  var painted = List<Text>()
+  var referee = Referee(cards, style), painted = List<Text>()
   rules = squeezed(rules_file.utf8_lossy())
-  expect squeezed(session.opening()) == "{rules}\n{heading(referee)}\n{keep_screen(referee)}"
-  while rng.choice(allowed_moves(referee.herds[0])) is some(move) {
+  opening = Session(cards, style).opening()
+  expect squeezed(opening) == "{rules}\n{heading(referee)}\n{keep_screen(referee)}"
+  _ = play_drawn_game(seed, style, (edit session, move) => {
     (keep, dapple) = (move.keep, move.target())
     expect_commands(edit session, referee, rules, none, keep_screen(referee))
     if referee.herds[0].size > 2 {
-      expect squeezed(session.answer(letter(keep))) == dapple_screen(referee, keep)
+      expect squeezed(session.answer(key(keep))) == dapple_screen(referee, keep)
       expect squeezed(session.answer("back")) == keep_screen(referee)
-      _ = session.answer(letter(keep))
+      _ = session.answer(key(keep))
       expect_commands(edit session, referee, rules, keep, dapple_screen(referee, keep))
     }
 
     target = referee.herds[0][dapple]
     question = waiting_screen(referee.herds[0][keep], target)
-    last_letter = letter(if referee.herds[0].size > 2 { dapple } else { keep })
-    expect session.answer(last_letter) == "\n{question}"
-    expect session.answer(last_letter) == press_enter
+    last_key = key(if referee.herds[0].size > 2 { dapple } else { keep })
+    expect session.answer(last_key) == "\n{question}"
+    expect session.answer(last_key) == press_enter
     expect_commands(edit session, referee, rules, keep, question)
 
     painted.push(target.name)
     kept_before = referee.stables[0].size
-    text = squeezed(session.answer(if seed == 1 { "{letter(keep)} {letter(dapple)}" } else { "" }))
+    text = squeezed(session.answer(if seed == 1 { both_keys(move) } else { "" }))
     referee.play(move)
 
     var lines = List<Text>()
@@ -367,26 +364,25 @@ test "all game long, every screen is true" {
       "You dapple {target.name} (now {target.look.coat.name} {target.look.dapples + 1}).",
     )
     expect text == "{lines.join("\n")}\n{after_news(session, referee)}"
-  }
+  })
 }
 
 test "against gentle rivals, the top row's hint is for the horse that does come back" (seed: u32) {
   set_time_limit(120s)
-  var session = Session(deck.shuffled(seed), :gentle), rng = random.new(seed)
 
   // By the horse's name: its row, the stable that the row is for, and whether it was then dappled.
   var hinted = Map<Text, (Text, List<Horse>, Bool)>()
-  while rng.choice(allowed_moves(session.game.painters[0].herd)) is some(move) {
+  _ = play_drawn_game(seed, :gentle, (edit session, move) => {
     (keep, dapple) = (move.keep, move.target())
     herd = session.game.painters[0].herd
     if herd.size > 4 {
       top = if keep == 0 { 1 } else { 0 }
-      row = squeezed(session.answer(letter(keep))).lines()[1]
+      row = squeezed(session.answer(key(keep))).lines()[1]
       stable = session.game.painters[0].stable + [herd[keep]]
       hinted[herd[top].name] = (row, stable, dapple == top)
     }
 
-    _ = session.answer("{letter(keep)} {letter(dapple)}")
+    _ = session.answer(both_keys(move))
 
     // The last horse of a round goes straight to the stable.
     painter = session.game.painters[0]
@@ -396,5 +392,5 @@ test "against gentle rivals, the top row's hint is for the horse that does come 
       if was_dappled { spared.look.dapples -= 1 }
       expect row.ends_with(" {effect(stable, spared)}")
     }
-  }
+  })
 }

@@ -1,12 +1,7 @@
-import random
 import ./deck
+import ./drawn_games { both_keys, key, play_drawn_game }
 import ./helpers { best_points, lines_too_wide, named }
-import ./moves { allowed_moves }
 import ./referee { Referee }
-
-fn typed(move: Move) -> Text {
-  "{replies.letter(move.keep)} {replies.letter(move.target())}"
-}
 
 test "a move in three steps is the same as in one, whatever slips come between" {
   var direct = Session(deck.shuffled(3)), halting = Session(deck.shuffled(3))
@@ -55,23 +50,20 @@ test "the horses that are shown beside the letters are the ones that are kept an
 
 test "a whole game ends with each painter's best score, and the best of those wins" (seed: u32) {
   set_time_limit(120s)
-  var session = Session(deck.shuffled(seed)), rng = random.new(seed), text = ""
-  for _ in 0..18 {
-    expect not session.is_finished()
+  var text = ""
+  ended = play_drawn_game(seed, :usual, (edit session, move) => {
     before = session.game.painters[player].herd
-    move = rng.choice(allowed_moves(before)) else panic("the player has a herd")
-    text = session.answer(typed(move))
+    text = session.answer(both_keys(move))
     expect session.game.painters[player].stable.has(before[move.keep])
     expect session.game.deck.all(horse => not text.contains("{horse.name} "))
-  }
+  })
 
-  expect session.is_finished()
-  scores = session.game.painters.map(painter => best_points(painter.stable))
+  scores = ended.game.painters.map(painter => best_points(painter.stable))
   top = scores.max() else panic("there are four scores")
   (_, some(last_line)) = text.cut_last('\n') else panic("the scores take many lines")
   expect last_line.ends_with(" with {top}.") or last_line == "You win with {top}!"
   for seat, name in ["You", "Mabel", "Otto", "Wren"] {
-    expect session.game.painters[seat].stable.size == 20
+    expect ended.game.painters[seat].stable.size == 20
     expect text.contains("\n{name}: {scores[seat]} points\n")
     expect last_line.contains(name) == (scores[seat] == top)
   }
@@ -81,15 +73,12 @@ test "all game long, each rival plays from the herds that it passed and no other
   set_time_limit(120s)
   seed = each(1..=4)
   style = each(Style.all)
-  cards = deck.shuffled(seed)
-  var session = Session(cards, style), referee = Referee(cards, style), rng = random.new(seed)
-  while rng.choice(allowed_moves(referee.herds[0])) is some(move) {
-    _ = session.answer(typed(move))
+  var referee = Referee(deck.shuffled(seed), style)
+  _ = play_drawn_game(seed, style, (edit session, move) => {
+    _ = session.answer(both_keys(move))
     referee.play(move)
     for seat in 0..seats { expect session.game.view(seat) == referee.view(seat) }
-  }
-
-  expect session.is_finished()
+  })
 }
 
 test "the rivals' moves don't depend on the player's move in the same turn" {
@@ -129,7 +118,7 @@ test "a rival plays the same whatever is in a herd that hasn't reached it" {
 // Keeps this horse on the first turn, and the first one that's offered on the second.
 fn keep_then_pass(edit session: Session, horse: Horse) {
   keep = session.game.painters[player].herd.find(horse) else panic("the player was dealt it")
-  _ = session.answer("{replies.letter(keep)} {replies.letter((keep + 1) % 10)}")
+  _ = session.answer("{key(keep)} {key((keep + 1) % 10)}")
   _ = session.answer("a b")
 }
 

@@ -2,13 +2,13 @@
 import random
 import ./coach { advice }
 import ./deck
+import ./drawn_games { both_keys, key, play_drawn_game }
 import ./game { Game, seats }
 import ./helpers { lines_too_wide, model_grid }
 import ./horses { Coat, Horse, Look }
-import ./moves { Move, allowed_moves }
+import ./moves { Move }
 import ./questions { ask_dapple, ask_keep, ask_to_confirm, turn_heading }
 import ./recollection { herds_on_the_way }
-import ./replies { letter }
 import ./resuming
 import ./seating { player }
 import ./session { Session }
@@ -76,19 +76,16 @@ test "the questions fit with the longest name and coat, and the most dapples" {
 }
 
 fn expect_whole_game_to_fit(seed: u32, style: Style) {
-  var session = Session(deck.shuffled(seed), style), rng = random.new(seed)
-  expect lines_too_wide(session.opening()) == []
-  while rng.choice(allowed_moves(session.game.painters[player].herd)) is some(move) {
-    keep = "{letter(move.keep)}"
-    dapple = "{letter(move.target())}"
+  expect lines_too_wide(Session(deck.shuffled(seed), style).opening()) == []
+  _ = play_drawn_game(seed, style, (edit session, move) => {
     for command in ["teams", "memory", "advice", "plans"] {
       expect lines_too_wide(session.answer(command)) == []
     }
 
-    for line in ["", "z", "q", "a a", keep, dapple, "z", "{keep} {dapple}"] {
+    for line in ["", "z", "q", "a a", key(move.keep), key(move.target()), "z", both_keys(move)] {
       expect lines_too_wide(session.answer(line)) == []
     }
-  }
+  })
 }
 
 test "every answer of a whole game fits" (seed: u32) {
