@@ -52,7 +52,13 @@ fn Appraiser.hope(self, team: Team, stable: [Look], points_now: Int) -> F64 {
   }
 
   var others = copy stable, missing = List<Look>()
-  for member in team.members() {
+  members = team.members()
+  for done, member in members {
+    invariant every look: Look {
+      members[..done].count_of(look) + others.count_of(look)
+        == stable.count_of(look) + missing.count_of(look)
+    }
+
     if others.find(member) is some(at) { others.remove(at) } else { missing.push(member) }
   }
 
