@@ -344,3 +344,14 @@ test "the owner's transcripts are printed exactly" with scenarios {
     expect run_command(options, input: typed) == CommandResult { exit_code: 0, stdout }
   })
 }
+
+const readme: [u8] = embed "../README.md"
+
+test "the first turn in README.md runs exactly as shown" with scenarios {
+  with_tool(() => {
+    parts = readme.utf8_lossy().split_text("```text\n").map(part => copy part)
+    screens = parts[1..].map(part => copy part.cut_text("```").0)
+    expect screens.size == 4
+    expect run_command("--seed 4", input: "j\nb\n\n").stdout.contains(screens.join("\n"))
+  })
+}
